@@ -1,0 +1,104 @@
+// A portrait is the record of what one watcher has seen. Points come from nowhere else, so the
+// score can't disagree with it.
+import ./garden { Role }
+import ./optics { Hue }
+import ./scene { Sight }
+
+// An admirer is won once she has seen her favorite hue for this many ticks, in any flashes.
+pub const charm_to_win = 72
+pub const win_points = 100
+
+// She gives a bonus too, which shrinks by a point for each two ticks of other hues before that.
+pub const best_bonus = 100
+const ticks_per_lost_point = 2
+
+pub const alarm_penalty = 100
+
+// A stretch of a flash during which the sight didn't change.
+pub data Glimpse { sight: Sight, ticks: Int }
+
+pub type Portrait {
+  pub readonly role: Role,
+  // The last color in the latest flash, or its last sight if it has had no color.
+  pub readonly seen: Sight? = none,
+  // All of the latest flash, in order.
+  pub readonly glimpses: List<Glimpse> = [],
+  pub readonly charm: Int = 0,
+  pub readonly wrong_ticks: Int = 0,
+  // For each flash that alerted a rival, the hue that did it.
+  pub readonly alarms: List<Hue> = [],
+}
+  claim 0 <= @charm <= charm_to_win and @wrong_ticks >= 0
+  // An admirer who has been won is pictured seeing her favorite hue.
+  claim if @role is :admirer(favorite) {
+    @alarms.is_empty() and (@charm < charm_to_win or @seen == Sight.color(favorite))
+  }
+  // A rival who's pictured seeing any color has raised an alarm.
+  claim if @role is :rival {
+    @charm == 0 and (@seen is not some(:color(_)) or @alarms.size > 0)
+  }
+
+pub fn Portrait.new(role: Role) -> Portrait { Portrait { role } }
+
+pub fn Portrait.is_won(self) -> Bool { @charm == charm_to_win }
+
+pub fn Portrait.is_waiting(self) -> Bool { @role is :admirer(_) and not @is_won() }
+
+pub fn Portrait.shows_color(self) -> Bool { @seen is some(:color(_)) }
+
+// What she gives when she's won, if she sees no more of the wrong hues first.
+pub fn Portrait.worth(self) -> Int {
+  win_points + max(0, best_bonus - @wrong_ticks / ticks_per_lost_point)
+}
+
+pub fn Portrait.points(self) -> Int {
+  claim if @is_won() { 100 <= result <= 200 } else { result == -100 * @alarms.size }
+
+  if @is_won() { @worth() } else { -alarm_penalty * @alarms.size }
+}
+
+// Clears the picture for a new flash.
+pub fn Portrait.blink(edit self) {
+  claim @points() == old @points()
+
+  if @is_won() { return }
+  @seen = none
+  @glimpses.clear()
+}
+
+// Records one tick of a flash.
+pub fn Portrait.see(edit self, sight: Sight) {
+  claim if old @is_won() { identical(self, old self) }
+
+  // The picture takes every color, and black or leaves never paint over one.
+  claim if not old @is_won() {
+    @seen == if sight is :color(_) or not old @shows_color() { some(sight) } else { old @seen }
+  }
+
+  // Her favorite hue charms an admirer, and nothing else does.
+  spec is_favorite = sight is :color(hue) and old @role == :admirer(hue)
+  claim @charm == min(charm_to_win, old @charm + if is_favorite { 1 } else { 0 })
+
+  // The first color that a rival sees in a flash alerts him, and nothing else does.
+  spec is_alarming = old @role == :rival and sight is :color(_) and not old @shows_color()
+  claim @alarms.size == old @alarms.size + if is_alarming { 1 } else { 0 }
+
+  if @is_won() { return }
+  had_color = @shows_color()
+  add_tick(edit @glimpses, sight)
+  if sight is :color(_) or not had_color { @seen = sight }
+  :color(hue) = sight else return
+  match @role {
+    :admirer(favorite) if hue == favorite => @charm += 1
+    :admirer(_) => @wrong_ticks += 1
+    :rival => if not had_color { @alarms.push(hue) }
+  }
+}
+
+fn add_tick(edit glimpses: List<Glimpse>, sight: Sight) {
+  if glimpses.last()?.sight == sight {
+    glimpses[glimpses.size - 1].ticks += 1
+  } else {
+    glimpses.push(Glimpse { sight, ticks: 1 })
+  }
+}
