@@ -1,0 +1,112 @@
+// One day in a garden, which is played a tick at a time.
+import ./flight { beats_per_dive }
+import ./garden { Garden }
+import ./portrait { Portrait }
+import ./scene { Scene, Sight }
+
+pub const ticks_per_second = 240
+
+// The garden slows down while he flares, so that a hue lingers long enough to aim.
+pub const cruising_pace = 4
+pub const flaring_pace = 1
+
+// Each tick of flaring costs one unit of energy.
+pub const full_energy = 720
+pub const energy_per_dive = 240
+
+pub const most_alarms = 3
+
+pub type Ending = courted | chased_off | sunset
+
+pub type Day {
+  pub readonly garden: Garden,
+  pub readonly portraits: List<Portrait>,
+  pub readonly beat: Int = 0,
+  pub readonly energy: Int = full_energy,
+  pub readonly is_flaring: Bool = false,
+}
+  claim 0 <= @energy <= full_energy and @beat >= 0
+  claim @portraits.size == @garden.watchers.size
+  claim every i, watcher in @garden.watchers { @portraits[i].role == watcher.role }
+
+pub fn Day.new(garden: Garden) -> Day {
+  Day { garden, portraits: garden.watchers.map(watcher => Portrait(watcher.role)) }
+}
+
+pub fn Day.scene(self) -> Scene { @garden.scene_at(@beat) }
+
+// Counts from 0.
+pub fn Day.dive(self) -> Int { min(@beat / beats_per_dive, @garden.dives - 1) }
+
+pub fn Day.score(self) -> Int { @portraits.sum(portrait => portrait.points()) }
+
+pub fn Day.alarm_count(self) -> Int { @portraits.sum(portrait => portrait.alarms.size) }
+
+pub fn Day.ending(self) -> Ending? {
+  if not @portraits.any(portrait => portrait.is_waiting()) { return :courted }
+  if @alarm_count() >= most_alarms { return :chased_off }
+  if @beat >= @garden.sunset() { return :sunset }
+  none
+}
+
+pub fn Day.tick(edit self, is_held: Bool) {
+  spec was_over = old @ending() is not none
+  claim if was_over { identical(self, old self) }
+  claim if not was_over { @is_flaring == (is_held and old @energy > 0) }
+  claim if not was_over {
+    @energy == min(
+      full_energy,
+      old @energy - (if @is_flaring { 1 } else { 0 }) + (@dive() - old @dive()) * energy_per_dive,
+    )
+  }
+
+  // Folded feathers show nothing to anybody.
+  claim if not @is_flaring { identical(@portraits, old @portraits) }
+
+  // An admirer can be won only once: nothing about her changes afterward, including her points.
+  claim every i, before in old @portraits {
+    if before.is_won() { identical(@portraits[i], before) }
+  }
+
+  // Every portrait follows the view from its own perch, in the scene that's then drawn.
+  claim if @is_flaring and not was_over {
+    every i, watcher in @garden.watchers {
+      follows(old @portraits[i], @portraits[i], @scene().sight_from(watcher.perch))
+    }
+  }
+
+  if @ending() is not none { return }
+  was_flaring = @is_flaring
+  last_dive = @dive()
+  @is_flaring = is_held and @energy > 0
+  @beat += if @is_flaring { flaring_pace } else { cruising_pace }
+  if @is_flaring { @energy -= 1 }
+  if @dive() > last_dive { @energy = min(full_energy, @energy + energy_per_dive) }
+  if not @is_flaring { return }
+
+  scene = @scene()
+  sights = @garden.watchers.map(watcher => scene.sight_from(watcher.perch))
+  show(edit @portraits, sights, not was_flaring)
+}
+
+fn show(edit portraits: List<Portrait>, sights: [Sight], is_new_flash: Bool) {
+  require sights.size == portraits.size
+  claim portraits.size == old portraits.size
+  claim every i, sight in sights { follows(old portraits[i], portraits[i], sight) }
+
+  for i, sight in sights {
+    if is_new_flash { portraits[i].blink() }
+    portraits[i].see(sight)
+  }
+}
+
+// What a player may expect of a portrait and its points, given what the watcher could see.
+spec fn follows(before: Portrait, after: Portrait, sight: Sight) -> Bool {
+  if after.role != before.role { return false }
+  if before.is_won() { return identical(after, before) }
+  :color(hue) = sight else return after.points() == before.points() and after.charm == before.charm
+  after.seen == sight and match before.role {
+    :rival => after.points() < 0
+    :admirer(favorite) => after.charm == before.charm + if hue == favorite { 1 } else { 0 }
+  }
+}

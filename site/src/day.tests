@@ -1,0 +1,61 @@
+import ./flight { Flight }
+import ./garden { Bough, Role, Watcher }
+import ./plane { Spot }
+
+// The admirer is buried in leaves, so she can't be won. The fan crosses the rival on every dive.
+fn hopeless_day() -> Day {
+  Day(Garden {
+    name: "Test",
+    advice: "",
+    dives: 4,
+    flight: Flight { guides: [Spot(500, 200), Spot(300, 380), Spot(500, 560), Spot(700, 380)] },
+    watchers: [
+      Watcher { name: "Ann", role: :admirer(:gold), perch: Spot(900, 400) },
+      Watcher { name: "Rex", role: :rival, perch: Spot(500, 150) },
+    ],
+    boughs: [Bough { center: Spot(900, 400), radius: 30 }],
+  })
+}
+
+fn Day.run(edit self, ticks: Int, is_held: Bool) {
+  for _ in 0..ticks { @tick(is_held) }
+}
+
+test "flaring slows the garden and costs energy, and the feathers fold when that runs out" {
+  var day = hopeless_day()
+  day.run(10, false)
+  expect (day.beat, day.energy) == (40, 720)
+  day.run(720, true)
+  expect (day.beat, day.energy, day.is_flaring) == (760, 0, true)
+  day.run(10, true)
+  expect (day.beat, day.energy, day.is_flaring) == (800, 0, false)
+}
+
+test "each new dive brings back a third of his energy" {
+  var day = hopeless_day()
+  day.run(720, true)
+  while day.dive() == 0 { day.tick(false) }
+  expect day.energy == 240
+}
+
+test "the day ends at sunset, and stays ended" {
+  var day = hopeless_day()
+  day.run(4 * 1920 - 1, false)
+  expect day.ending() is none
+  day.tick(false)
+  day.run(10, true)
+  expect day.ending() == :sunset and day.dive() == 3 and day.energy == 720
+}
+
+test "the third alarm chases him off" {
+  var day = hopeless_day()
+  while day.scene().sight_from(Spot(500, 150)) is not :color(_) { day.tick(false) }
+  for flashes in 1..=3 {
+    expect day.ending() is none
+    day.run(5, true)
+    day.tick(false)
+    expect day.score() == -100 * flashes
+  }
+
+  expect day.ending() == :chased_off and day.portraits[0].seen == Sight.leaves
+}
