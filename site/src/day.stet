@@ -16,6 +16,9 @@ pub const energy_per_dive = 240
 
 pub const most_alarms = 3
 
+// The third star needs this many points for each admirer.
+const fine_points = 170
+
 pub type Ending = courted | chased_off | sunset
 
 pub type Day {
@@ -47,6 +50,16 @@ pub fn Day.ending(self) -> Ending? {
   if @alarm_count() >= most_alarms { return :chased_off }
   if @beat >= @garden.sunset() { return :sunset }
   none
+}
+
+pub fn Day.fine_score(self) -> Int {
+  fine_points * @portraits.count(portrait => portrait.role is :admirer(_))
+}
+
+// Winning everyone earns a star. Then there's one more for no alarms, and one for a fine score.
+pub fn Day.stars(self) -> Int {
+  if @ending() != :courted { return 0 }
+  [true, @alarm_count() == 0, @score() >= @fine_score()].count(is_earned => is_earned)
 }
 
 pub fn Day.tick(edit self, is_held: Bool) {

@@ -27,17 +27,17 @@ pub fn Lighting.hue_toward(self, perch: Bearing) -> Hue? {
   leaving = turn(@feathers, perch)
   if arriving.abs() >= right_angle or leaving.abs() >= right_angle { return none }
   if (leaving - arriving).abs() >= fan_half_width { return none }
-  hue_at((leaving.abs() - arriving.abs() / 2) / degree)
+  hue_at((leaving.abs() - arriving.abs() / 3) / degree)
 }
 
 // The slant grows across the fan, which spreads the hues out. It also grows as the whole fan swings
 // away from the sun, which shifts them.
 table hue_at(slant_in_degrees: Int) -> Hue {
-  ..=2    => :red
-  3..=12  => :orange
-  13..=22 => :gold
-  23..=32 => :green
-  33..=42 => :blue
+  ..=6    => :red
+  7..=17  => :orange
+  18..=28 => :gold
+  29..=39 => :green
+  40..=50 => :blue
   else    => :violet
 }
 

@@ -6,7 +6,7 @@ fn hue_in_degrees(sun: Int, feathers: Int, perch: Int) -> Hue? {
 }
 
 test "with the sun overhead and the feathers at 45 degrees, the fan points sideways" {
-  seen = [-18, -17, -9, 0, 1, 11, 17, 18].map(perch => hue_in_degrees(-90, -45, perch))
+  seen = [-18, -13, -12, -2, -1, 10, 17, 18].map(perch => hue_in_degrees(-90, -45, perch))
   expect seen == [none, :orange, :gold, :gold, :green, :blue, :blue, none]
 }
 

@@ -1,0 +1,39 @@
+// Looks ahead through a day, to hint at good dives and to play a demonstration.
+import ./day { Day, flaring_pace }
+import ./flight { beats_per_dive }
+import ./garden { Garden, Watcher }
+import ./portrait { charm_to_win }
+import ./scene { Scene }
+
+const beats_per_sample = 8
+
+// Whether a flash would show this watcher her favorite hue, and show no color to any rival.
+fn is_opening(garden: Garden, scene: Scene, watcher: Watcher) -> Bool {
+  :admirer(favorite) = watcher.role else return false
+  scene.sight_from(watcher.perch) == :color(favorite)
+    and not garden.watchers.any(
+      other => other.role == :rival and scene.sight_from(other.perch) is :color(_)
+    )
+}
+
+// For each dive, whether its openings add up to enough to win this watcher.
+pub fn good_dives(garden: Garden, watcher: Watcher) -> List<Bool> {
+  List.filled_by(garden.dives, dive => {
+    var open_beats = 0
+    for beat in dive * beats_per_dive..(dive + 1) * beats_per_dive by beats_per_sample {
+      if is_opening(garden, garden.scene_at(beat), watcher) { open_beats += beats_per_sample }
+    }
+
+    open_beats >= charm_to_win * flaring_pace
+  })
+}
+
+// Whether a player with perfect timing would hold the button for the next tick.
+pub fn should_flare(day: Day) -> Bool {
+  scene = day.garden.scene_at(day.beat + flaring_pace)
+  for i, watcher in day.garden.watchers {
+    if day.portraits[i].is_waiting() and is_opening(day.garden, scene, watcher) { return true }
+  }
+
+  false
+}

@@ -1,0 +1,28 @@
+import ./coach
+import ./day { Day }
+
+test "perfect timing earns three stars in every garden" {
+  var day = Day(gardens[each(0..gardens.size)])
+  while day.ending() is none { day.tick(coach.should_flare(day)) }
+  expect day.stars() == 3
+}
+
+test "no garden is won by holding the button all day, or by never pressing it" {
+  var day = Day(gardens[each(0..gardens.size)])
+  is_held = each(true, false)
+  while day.ending() is none { day.tick(is_held) }
+  expect day.stars() == 0
+}
+
+test "every admirer has a second chance, and no rival has a good dive" {
+  garden = gardens[each(0..gardens.size)]
+  for watcher in garden.watchers {
+    chances = coach.good_dives(garden, watcher).count(is_good => is_good)
+    if watcher.role == :rival { expect chances == 0 } else { expect chances >= 2 }
+  }
+}
+
+test "the moving sun brings Poppy's hue in the morning, and Goldie's in the evening" {
+  expect coach.good_dives(first_light, first_light.watchers[0]) == [true, true, true, false, false]
+  expect coach.good_dives(first_light, first_light.watchers[2]) == [false, false, false, true, true]
+}
