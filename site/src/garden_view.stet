@@ -1,0 +1,44 @@
+// The main canvas.
+import browser
+import ./paint/stage
+import ./plane { height, width }
+import ./play
+
+pub view GardenView() {
+  <canvas
+    id="garden"
+    width={width}
+    height={height}
+    role="img"
+    aria-label="The garden"
+    on.mount={await animate(element)}
+  ></canvas>
+}
+
+fn animate(canvas: HTMLCanvasElement) {
+  backdrop = document.create_element("canvas")
+  pen = canvas.get_context("2d") else return
+  backdrop_pen = backdrop.get_context("2d") else return
+  var painted: (Text, Int) = ("", 0)
+  loop {
+    wanted = (play.today.garden.name, sharp_width())
+    if wanted != painted {
+      for layer in [canvas, backdrop] {
+        layer.width = wanted.1
+        layer.height = wanted.1 * height / width
+      }
+
+      stage.paint_backdrop(backdrop_pen, play.today)
+      painted = wanted
+    }
+
+    stage.paint(pen, backdrop, play.today)
+    _ = await Window.next_frame()
+  }
+}
+
+// Enough pixels for the screen, in steps that keep the height whole.
+fn sharp_width() -> Int {
+  pixels = F64(min(Window.size().0, width)) * window.device_pixel_ratio
+  pixels.to_int_clamped(width, 2 * width).ceil_div(50) * 50
+}
