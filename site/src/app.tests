@@ -13,3 +13,11 @@ test "the sun crosses the sky" {
   expect color_in_garden(tab, 50, 180) != sunlight
   expect color_in_garden(tab, 148, 135) == sunlight
 }
+
+test "each admirer wears a heart in her favorite hue" {
+  tab = open_tab("/")
+  wait(100ms)
+  expect color_in_garden(tab, 72, 178) == TestColor { r: 255, g: 134, b: 41, a: 255 }
+  expect color_in_garden(tab, 122, 388) == TestColor { r: 53, g: 236, b: 132, a: 255 }
+  expect color_in_garden(tab, 928, 508) == TestColor { r: 255, g: 220, b: 56, a: 255 }
+}

@@ -81,3 +81,16 @@ pub fn leaf(pen: Pen, stalk: Vector, radians: F64, length: F64, color: Rgb) {
     shape(pen, "M0 0L20 0C14 6 4 7 0 0", "#00141e26")
   })
 }
+
+// The dark edge keeps the words readable on sky and leaves alike.
+pub fn label(pen: Pen, words: Str, center: Vector, size: Int, color: Str) {
+  pen.font = "600 {size}px system-ui, sans-serif"
+  pen.text_align = :center
+  pen.text_baseline = :middle
+  pen.line_join = :round
+  pen.line_width = 4
+  pen.stroke_style = "#0a191e99"
+  pen.stroke_text(words, center.x, center.y)
+  pen.fill_style = color
+  pen.fill_text(words, center.x, center.y)
+}

@@ -1,8 +1,12 @@
 // Puts the whole picture together, from back to front.
 import browser
 import ../day { Day }
+import ../flight { Flight, beats_per_dive }
 import ../plane { height, width }
+import ./audience
+import ./birds
 import ./brush { Pen }
+import ./plants
 import ./scenery
 import ./sky
 
@@ -11,12 +15,30 @@ pub fn paint_backdrop(pen: Pen, day: Day) {
   fit(pen)
   pen.clear_rect(0, 0, width, height)
   scenery.paint(pen, day.garden)
+  for watcher in day.garden.watchers { plants.perch(pen, watcher.perch) }
+  for beat in 0..beats_per_dive by 64 {
+    brush.disc(pen, day.garden.flight.pose_at(beat).position, 1.3, "#ffffff55")
+  }
 }
 
 pub fn paint(pen: Pen, backdrop: HTMLCanvasElement, day: Day) {
   fit(pen)
   sky.paint(pen, day.garden.hour_at(day.beat))
   pen.draw_image(backdrop, 0, 0, width, height)
+  scene = day.scene()
+  trail(pen, day.garden.flight, day.beat)
+  for i, bough in day.garden.boughs { plants.bough(pen, bough, scene.clumps[i]) }
+  for i, watcher in day.garden.watchers { audience.paint(pen, watcher, day.portraits[i]) }
+  birds.flyer(pen, scene.bird, day.beat, day.is_flaring, [])
+}
+
+fn trail(pen: Pen, flight: Flight, beat: Int) {
+  for age in 0..30 {
+    fresh = 1.0 - F64(age) / 30.0
+    from = flight.pose_at(beat - 32 * age).position
+    to = flight.pose_at(beat - 32 * age - 20).position
+    brush.line(pen, from, to, 4.0 * fresh, brush.rgb(0xe8fff6).css(opacity: 0.4 * fresh))
+  }
 }
 
 fn fit(pen: Pen) {
