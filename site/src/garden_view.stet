@@ -1,5 +1,6 @@
 // The main canvas.
 import browser
+import ./controls
 import ./paint/stage
 import ./plane { height, width }
 import ./play
@@ -11,6 +12,11 @@ pub view GardenView() {
     height={height}
     role="img"
     aria-label="The garden"
+    on.pointerdown={controls.press_pointer(event)}
+    on.pointermove={}
+    on.pointerup={play.release(:pointer(event.id))}
+    on.pointercancel={play.release(:pointer(event.id))}
+    on.contextmenu.prevent={}
     on.mount={await animate(element)}
   ></canvas>
 }

@@ -7,7 +7,21 @@ const ms_per_tick = 1000.0 / F64(ticks_per_second)
 // A stalled frame slows the game down, so that it can't skip past an opening.
 const longest_frame_ms = 100.0
 
+// Whatever is holding the button down. He flares until all of them have let go.
+pub type Hold = key(Text) | pointer(Int)
+
 pub var today = Day(gardens[0])
+pub var holds = Set<Hold>()
+
+// A press that's over before the next tick still counts for that tick.
+var has_fresh_press = false
+
+pub fn press(hold: Hold) {
+  @holds.add(hold)
+  @has_fresh_press = true
+}
+
+pub fn release(hold: Hold) { @holds.swap_remove(hold) }
 
 task keep_time {
   var last_frame = await Window.next_frame()
@@ -18,7 +32,12 @@ task keep_time {
     last_frame = now
     while owed_ms >= ms_per_tick {
       owed_ms -= ms_per_tick
-      @today.tick(false)
+      tick()
     }
   }
+}
+
+fn tick() {
+  @today.tick(@has_fresh_press or not @holds.is_empty())
+  @has_fresh_press = false
 }

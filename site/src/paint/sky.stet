@@ -31,5 +31,10 @@ pub fn paint(pen: Pen, hour: F64) {
   sun = sun_at(hour)
   brush.glow(pen, sun, 260.0, light, 0.6)
   brush.disc(pen, sun, 36.0, light.css(opacity: 0.35))
+}
+
+// This goes on later than the sky, so that nothing dims or tints it.
+pub fn paint_sun(pen: Pen, sun: Vector) {
+  brush.glow(pen, sun, 80.0, rgb(0xfffdf0), 0.9)
   brush.disc(pen, sun, 26.0, "#fffdf0")
 }

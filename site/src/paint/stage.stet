@@ -3,9 +3,11 @@ import browser
 import ../day { Day }
 import ../flight { Flight, beats_per_dive }
 import ../plane { height, width }
+import ../spectrum
 import ./audience
 import ./birds
 import ./brush { Pen }
+import ./fan
 import ./plants
 import ./scenery
 import ./sky
@@ -26,10 +28,20 @@ pub fn paint(pen: Pen, backdrop: HTMLCanvasElement, day: Day) {
   sky.paint(pen, day.garden.hour_at(day.beat))
   pen.draw_image(backdrop, 0, 0, width, height)
   scene = day.scene()
+  bands = spectrum.bands(scene.lighting())
+  if day.is_flaring { dim(pen) }
   trail(pen, day.garden.flight, day.beat)
+  fan.paint(pen, scene, bands, day.is_flaring)
+  sky.paint_sun(pen, scene.sun)
   for i, bough in day.garden.boughs { plants.bough(pen, bough, scene.clumps[i]) }
+  fan.hearts(pen, day, scene, bands)
   for i, watcher in day.garden.watchers { audience.paint(pen, watcher, day.portraits[i]) }
-  birds.flyer(pen, scene.bird, day.beat, day.is_flaring, [])
+  birds.flyer(pen, scene.bird, day.beat, day.is_flaring, bands.map(band => band.hue))
+}
+
+fn dim(pen: Pen) {
+  pen.fill_style = "#12063a55"
+  pen.fill_rect(0, 0, width, height)
 }
 
 fn trail(pen: Pen, flight: Flight, beat: Int) {

@@ -1,0 +1,57 @@
+import test_tabs { BrowserTab, css, open_tab, wait }
+
+with test_tabs
+
+fn is_flaring(tab: BrowserTab) -> Bool {
+  wait(200ms)
+  tab.count(css("#flare.flaring")) == 1
+}
+
+fn start() -> BrowserTab {
+  tab = open_tab("/")
+  tab.set_frame_rate(10)
+  wait(200ms)
+  tab
+}
+
+test "a full tank is three seconds of flaring" {
+  set_time_limit(2m)
+  tab = start()
+  expect tab.texts(css(".gauge")) == ["Energy 100%", "Dive 1 of 5"]
+  tab.key_down("space")
+  wait(1s)
+  expect tab.texts(css(".energy")) == ["Energy 67%"]
+  wait(2s)
+  expect not is_flaring(tab) and tab.is_visible("Out of energy")
+  tab.key_up("space")
+  wait(7s)
+  expect tab.texts(css(".gauge")) == ["Energy 34%", "Dive 2 of 5"]
+}
+
+test "the pointer flares from the button or the garden, and can let go anywhere" {
+  tab = start()
+  for target in ["#flare", "#garden"] {
+    tab.hover(css(target))
+    tab.pointer_down()
+    tab.point_at(css("h1"), 5.0, 5.0)
+    expect is_flaring(tab)
+    tab.pointer_up()
+    expect not is_flaring(tab)
+  }
+}
+
+test "he flares until the last finger lifts, or the touch is interrupted" {
+  tab = start()
+  tab.finger_down(css("#garden"), 100.0, 400.0)
+  tab.finger_down(css("#garden"), 200.0, 400.0, finger: 2)
+  tab.finger_up()
+  expect is_flaring(tab)
+  tab.cancel_touch()
+  expect not is_flaring(tab)
+}
+
+test "a tap between two frames still flashes" {
+  tab = start()
+  tab.press_in(css("#flare"), "enter")
+  expect not is_flaring(tab) and tab.attribute(css(".energy progress"), "value") == "719"
+}
