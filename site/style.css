@@ -48,3 +48,45 @@ progress::-moz-progress-bar { background: var(--fill); }
 #flare { height: 3.75rem; gap: 0.75rem; border: 0; border-radius: 2rem; background: var(--cream); color: var(--night); font-size: 1.15rem; font-weight: 600; touch-action: none; user-select: none; -webkit-user-select: none; }
 #flare.flaring { background: linear-gradient(90deg, #ff6d8c, #ffab66, #ffe46b, #6bf2a6, #73c9ff, #d09bff); box-shadow: 0 0 2rem #ffffff44; }
 #flare kbd { border: 1px solid #0a191e55; background: none; color: inherit; font-size: 0.75rem; }
+
+.gallery { grid-area: portraits; }
+.gallery > header { display: flex; align-items: baseline; justify-content: space-between; gap: 0.5rem; margin-bottom: 0.5rem; }
+.gallery h2 { margin: 0; font-size: 1.25rem; font-weight: 500; }
+.gallery ul { display: grid; gap: 0.5rem; margin: 0; padding: 0; list-style: none; }
+.score { margin: 0; color: var(--mist); white-space: nowrap; }
+.score b { color: var(--cream); font-size: 1.5rem; font-variant-numeric: tabular-nums; }
+
+.portrait { display: flex; align-items: center; gap: 0.5rem; margin: 0; padding: 0.4rem 0.7rem 0 0; overflow: hidden; border: 1px solid var(--edge); border-radius: 0.75rem; background: var(--panel); }
+.portrait canvas { flex: none; align-self: end; width: 7rem; height: auto; }
+.portrait.won { border-color: #4be3a0; --points: #4be3a0; }
+.portrait.alerted { border-color: #ff7a6e; --points: #ff7a6e; }
+.facts { flex: 1; min-width: 0; padding-bottom: 0.6rem; color: var(--mist); font-size: 0.8125rem; }
+.facts > :is(p, hgroup) { display: flex; align-items: center; justify-content: space-between; gap: 0.25rem; margin: 0; white-space: nowrap; }
+.facts h3 { margin: 0; color: var(--cream); font-size: 1.1rem; font-weight: 600; }
+.points { margin: 0; color: var(--points, var(--mist)); font-size: 1rem; font-weight: 700; }
+.caption { color: var(--cream); }
+.wish { color: color-mix(in srgb, var(--sight) 80%, white); }
+
+.strip { display: flex; height: 0.5rem; margin-top: 0.3rem; overflow: hidden; border: 1px solid var(--edge); border-radius: 1rem; background: var(--edge); }
+.strip i { min-width: 2px; background: var(--sight); }
+.forecast { display: flex; gap: 0.2rem; }
+.forecast i { width: 0.45rem; height: 0.45rem; border-radius: 50%; background: #35555d; }
+.forecast .good { background: #ffc36b; }
+.forecast .now { outline: 1px solid var(--cream); outline-offset: 1px; }
+
+.sight-black { --sight: #0d0c14; }
+.sight-leaves { --sight: repeating-linear-gradient(120deg, #17452a 0 3px, #3d7c42 3px 6px); }
+.sight-red { --sight: #ff2e5b; }
+.sight-orange { --sight: #ff8629; }
+.sight-gold { --sight: #ffdc38; }
+.sight-green { --sight: #35ec84; }
+.sight-blue { --sight: #33b1ff; }
+.sight-violet { --sight: #bb6bff; }
+
+@media (max-width: 52rem) {
+  .game { grid-template: "top" auto "stage" auto "controls" auto "portraits" 1fr / minmax(0, 1fr); padding: 0.5rem; }
+  .controls { grid-template-columns: 1fr 1fr; gap: 0.75rem 1rem; }
+  #flare { grid-area: 2 / 1 / 3 / 3; }
+  #flare kbd { display: none; }
+  .gallery ul { grid-template-columns: repeat(auto-fill, minmax(10.5rem, 1fr)); }
+}

@@ -1,4 +1,5 @@
 import ./controls { Controls }
+import ./gallery { Gallery }
 import ./garden_view { GardenView }
 import ./play
 
@@ -7,6 +8,7 @@ view Page() {
     <header><h1>"A Flash of " <em>"Throat"</em></h1></header>
     <div class="stage"><GardenView/></div>
     <Controls/>
+    <Gallery/>
   </main>
 }
 

@@ -1,5 +1,5 @@
 import test_tabs { TestColor, open_tab, wait }
-import ./helpers { color_in_garden }
+import ./helpers { color_in_garden, gold, green, orange }
 
 with test_tabs
 
@@ -17,7 +17,7 @@ test "the sun crosses the sky" {
 test "each admirer wears a heart in her favorite hue" {
   tab = open_tab("/")
   wait(100ms)
-  expect color_in_garden(tab, 72, 178) == TestColor { r: 255, g: 134, b: 41, a: 255 }
-  expect color_in_garden(tab, 122, 388) == TestColor { r: 53, g: 236, b: 132, a: 255 }
-  expect color_in_garden(tab, 928, 508) == TestColor { r: 255, g: 220, b: 56, a: 255 }
+  expect color_in_garden(tab, 72, 178) == orange
+  expect color_in_garden(tab, 122, 388) == green
+  expect color_in_garden(tab, 928, 508) == gold
 }

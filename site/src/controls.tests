@@ -1,17 +1,11 @@
-import test_tabs { BrowserTab, css, open_tab, wait }
+import test_tabs { BrowserTab, css, wait }
+import ./helpers { start }
 
 with test_tabs
 
 fn is_flaring(tab: BrowserTab) -> Bool {
   wait(200ms)
   tab.count(css("#flare.flaring")) == 1
-}
-
-fn start() -> BrowserTab {
-  tab = open_tab("/")
-  tab.set_frame_rate(10)
-  wait(200ms)
-  tab
 }
 
 test "a full tank is three seconds of flaring" {
@@ -24,7 +18,7 @@ test "a full tank is three seconds of flaring" {
   wait(2s)
   expect not is_flaring(tab) and tab.is_visible("Out of energy")
   tab.key_up("space")
-  wait(7s)
+  wait(7100ms)
   expect tab.texts(css(".gauge")) == ["Energy 34%", "Dive 2 of 5"]
 }
 
@@ -42,8 +36,8 @@ test "the pointer flares from the button or the garden, and can let go anywhere"
 
 test "he flares until the last finger lifts, or the touch is interrupted" {
   tab = start()
-  tab.finger_down(css("#garden"), 100.0, 400.0)
-  tab.finger_down(css("#garden"), 200.0, 400.0, finger: 2)
+  tab.finger_down(css("#garden"), 100.0, 200.0)
+  tab.finger_down(css("#garden"), 200.0, 200.0, finger: 2)
   tab.finger_up()
   expect is_flaring(tab)
   tab.cancel_touch()

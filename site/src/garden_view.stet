@@ -46,5 +46,5 @@ fn animate(canvas: HTMLCanvasElement) {
 // Enough pixels for the screen, in steps that keep the height whole.
 fn sharp_width() -> Int {
   pixels = F64(min(Window.size().0, width)) * window.device_pixel_ratio
-  pixels.to_int_clamped(width, 2 * width).ceil_div(50) * 50
+  pixels.to_int_clamped(width / 2, 2 * width).ceil_div(50) * 50
 }

@@ -1,7 +1,38 @@
-import test_tabs { BrowserTab, TestColor, css }
+import test_tabs { BrowserTab, TestColor, css, open_tab, wait }
+
+pub const black = TestColor { r: 13, g: 12, b: 20, a: 255 }
+pub const orange = TestColor { r: 255, g: 134, b: 41, a: 255 }
+pub const gold = TestColor { r: 255, g: 220, b: 56, a: 255 }
+pub const green = TestColor { r: 53, g: 236, b: 132, a: 255 }
 
 // Reads the canvas at a point that's given in the garden's own coordinates.
 pub fn color_in_garden(tab: BrowserTab, x: Int, y: Int) -> TestColor {
   scale = tab.bounding_box(css("#garden")).width / 1000.0
   tab.color_at(css("#garden"), F64(x) * scale, F64(y) * scale)
+}
+
+// A small window and few frames keep the tests quick.
+pub fn start() -> BrowserTab {
+  tab = open_tab("/")
+  tab.resize(500, 1000)
+  tab.set_frame_rate(10)
+  expect tab.attribute(css(".daylight progress"), "value") == "0"
+  tab
+}
+
+pub fn flare(tab: BrowserTab, time: Duration) {
+  tab.key_down("space")
+  wait(time)
+  tab.key_up("space")
+}
+
+pub fn card(tab: BrowserTab, name: Str) -> Text { tab.texts(css("#portrait-{name}")).join("") }
+
+pub fn score(tab: BrowserTab) -> Text { tab.texts(css(".score b")).join("") }
+
+// The color of the throat in a watcher's portrait.
+pub fn throat_seen_by(tab: BrowserTab, name: Str) -> TestColor {
+  picture = css("#portrait-{name} canvas")
+  scale = tab.bounding_box(picture).width / 112.0
+  tab.color_at(picture, 81.0 * scale, 46.0 * scale)
 }

@@ -1,4 +1,4 @@
-// How each hue looks on the page.
+// How each hue looks on a canvas. style.css has the same colors, as `.sight-red` and so on.
 import ./optics { Hue }
 
 pub table color_of(hue: Hue) -> Int {

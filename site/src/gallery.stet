@@ -1,0 +1,114 @@
+// The score, and the portraits that it's the sum of.
+import browser
+import ./coach
+import ./garden { Watcher }
+import ./paint/cameo
+import ./play
+import ./portrait { Portrait, charm_to_win }
+import ./scene { Sight }
+
+pub view Gallery() {
+  <section class="gallery" aria-label="What the watchers saw">
+    <header>
+      <h2>{play.garden.name}</h2>
+      <p class="score">"Score " <b>{play.today.score().with_commas()}</b></p>
+    </header>
+    <ul>
+      for i, watcher in play.garden.watchers key watcher.name {
+        portrait = play.today.portraits.get(i) else continue
+        <Card watcher={watcher} portrait={portrait}/>
+      }
+    </ul>
+  </section>
+}
+
+view Card(watcher: Watcher, portrait: Portrait) {
+  <li
+    id="portrait-{watcher.name}"
+    class="portrait"
+    class.won={portrait.is_won()}
+    class.alerted={not portrait.alarms.is_empty()}
+  >
+    // A new key makes a new canvas, so the picture is painted again whenever it would differ.
+    <canvas
+      key="{caption(portrait)} {portrait.is_won()}"
+      width="224"
+      height="160"
+      role="img"
+      aria-label="{watcher.name}: {caption(portrait)}"
+      on.mount={if element.get_context("2d") is some(pen) { cameo.paint(pen, portrait) }}
+    ></canvas>
+    <div class="facts">
+      <hgroup><h3>{watcher.name}</h3> <p class="points">{signed(portrait.points())}</p></hgroup>
+      <p class="standing"><Standing portrait={portrait}/></p>
+      <p>
+        <span class="caption">{caption(portrait)}</span>
+        if portrait.is_waiting() { <Forecast watcher={watcher}/> }
+      </p>
+      <div class="strip" aria-hidden="true">
+        for i, glimpse in portrait.glimpses key i {
+          <i class="sight-{word_for(glimpse.sight)}" style.flex-grow={glimpse.ticks}></i>
+        }
+      </div>
+    </div>
+  </li>
+}
+
+view Standing(portrait: Portrait) {
+  match portrait.role {
+    :admirer(favorite) => {
+      <span class="wish sight-{favorite.name}">"Loves {favorite.name}"</span>
+      <span>
+        if portrait.is_won() { "Won" } else { "{100 * portrait.charm / charm_to_win}%" }
+      </span>
+    }
+    :rival => {
+      <span>"Rival"</span>
+      <span>
+        if portrait.alarms.is_empty() {
+          "Unaware"
+        } else {
+          {portrait.alarms.size.with_noun("alarm", "alarms")}
+        }
+      </span>
+    }
+  }
+}
+
+// A dot for each dive, which is lit if she can be won on that one.
+view Forecast(watcher: Watcher) {
+  live good_dives = coach.good_dives(play.garden, watcher)
+  live label = "Good dives: {numbers_of(@good_dives)}"
+
+  <span class="forecast" role="img" aria-label={@label} title={@label}>
+    for dive, is_good in @good_dives key dive {
+      <i class.good={is_good} class.now={dive == play.today.dive()}></i>
+    }
+  </span>
+}
+
+fn numbers_of(good_dives: [Bool]) -> Text {
+  var numbers = List<Text>()
+  for dive, is_good in good_dives {
+    if is_good { numbers.push("{dive + 1}") }
+  }
+
+  numbers.join(", ")
+}
+
+fn caption(portrait: Portrait) -> Text {
+  sight = portrait.seen else return "Watching"
+  "Saw {word_for(sight)}"
+}
+
+fn word_for(sight: Sight) -> Literal {
+  match sight {
+    :black => "black"
+    :leaves => "leaves"
+    :color(hue) => hue.name
+  }
+}
+
+fn signed(points: Int) -> Text {
+  if points > 0 { "+{points}" } else { "{points}" }
+}

@@ -1,0 +1,43 @@
+// A tenth of a second is 24 ticks. That's 96 beats with folded feathers, and 24 while he flares.
+// The beats at which each hue crosses each perch were worked out apart from this program.
+import test_tabs { css, wait }
+import ./helpers { black, card, flare, gold, green, orange, score, start, throat_seen_by }
+
+with test_tabs
+
+test "the portraits and the score follow each flash" {
+  set_time_limit(2m)
+  tab = start()
+  expect card(tab, "Poppy") == "Poppy 0 Loves orange 0% Watching" and score(tab) == "0"
+
+  // Poppy gets orange from beat 7160 to 7592.
+  wait(7500ms)
+  flare(tab, 400ms)
+  expect card(tab, "Poppy") == "Poppy +200 Loves orange Won Saw orange" and score(tab) == "200"
+  expect card(tab, "Fern") == "Fern 0 Loves green 0% Saw black"
+  expect throat_seen_by(tab, "Poppy") == orange and throat_seen_by(tab, "Fern") == black
+
+  // Fern gets green from 7864 to 8000, and then gold until 8088.
+  wait(600ms)
+  flare(tab, 200ms)
+  expect card(tab, "Fern") == "Fern 0 Loves green 66% Saw green"
+  wait(100ms)
+  flare(tab, 200ms)
+  expect card(tab, "Fern") == "Fern 0 Loves green 66% Saw gold" and score(tab) == "200"
+  expect throat_seen_by(tab, "Poppy") == orange and throat_seen_by(tab, "Fern") == gold
+  expect tab.count(css("#portrait-Fern .strip .sight-gold:only-child")) == 1
+
+  // At 14784 both get their favorites again. The 48 ticks of gold have cost 24 points.
+  wait(7s)
+  flare(tab, 100ms)
+  expect card(tab, "Fern") == "Fern +176 Loves green Won Saw green" and score(tab) == "376"
+  expect throat_seen_by(tab, "Fern") == green
+}
+
+test "each admirer's dots mark her good dives" {
+  tab = start()
+  expect tab.name_of(css("#portrait-Poppy .forecast")) == "Good dives: 1, 2, 3"
+  expect tab.name_of(css("#portrait-Goldie .forecast")) == "Good dives: 4, 5"
+  expect tab.count(css("#portrait-Poppy .good.now")) == 1
+  expect tab.count(css("#portrait-Goldie .good:not(.now)")) == 2
+}
