@@ -47,6 +47,7 @@ progress::-moz-progress-bar { background: var(--fill); }
 
 #flare { height: 3.75rem; gap: 0.75rem; border: 0; border-radius: 2rem; background: var(--cream); color: var(--night); font-size: 1.15rem; font-weight: 600; touch-action: none; user-select: none; -webkit-user-select: none; }
 #flare.flaring { background: linear-gradient(90deg, #ff6d8c, #ffab66, #ffe46b, #6bf2a6, #73c9ff, #d09bff); box-shadow: 0 0 2rem #ffffff44; }
+#flare:disabled { background: var(--edge); color: var(--mist); box-shadow: none; opacity: 1; }
 #flare kbd { border: 1px solid #0a191e55; background: none; color: inherit; font-size: 0.75rem; }
 
 .gallery { grid-area: portraits; }
@@ -83,7 +84,26 @@ progress::-moz-progress-bar { background: var(--fill); }
 .sight-blue { --sight: #33b1ff; }
 .sight-violet { --sight: #bb6bff; }
 
+.notice { z-index: 1; grid-area: stage; place-self: center; display: grid; gap: 1rem; padding: 1.5rem 2rem; border: 1px solid #ffffff22; border-radius: 1rem; background: #0a191ee6; text-align: center; animation: appear 0.3s; }
+.notice :is(h2, p, ul) { margin: 0; }
+.notice h2 { font-size: 1.75rem; font-weight: 500; }
+.notice footer { display: flex; justify-content: center; gap: 0.75rem; }
+.notice button { height: 2.75rem; padding-inline: 1.5rem; border-radius: 2rem; font-size: 1rem; }
+.notice .primary { background: var(--cream); color: var(--night); font-weight: 600; }
+.welcome { place-self: start center; grid-template-columns: 1fr auto; align-items: center; max-width: 36rem; margin: 0.75rem; padding: 0.8rem 1.25rem; text-align: left; }
+.welcome h2 { font-size: 1.4rem; }
+.welcome p, .total { color: var(--mist); }
+.total b { color: var(--cream); font-size: 2.5rem; line-height: 1; }
+.results ul { justify-self: center; padding: 0; }
+.results li { display: flex; align-items: center; gap: 0.6rem; margin: 0; color: var(--mist); font-size: 1rem; }
+.results li span { font-size: 1.3rem; }
+.results .earned { color: var(--cream); }
+.earned svg { color: #ffdc38; fill: currentColor; }
+
+@keyframes appear { from { opacity: 0; } }
+
 @media (max-width: 52rem) {
+  .notice { grid-area: controls; place-self: stretch; max-width: none; margin: 0; padding: 0.75rem 1rem; background: var(--panel); }
   .game { grid-template: "top" auto "stage" auto "controls" auto "portraits" 1fr / minmax(0, 1fr); padding: 0.5rem; }
   .controls { grid-template-columns: 1fr 1fr; gap: 0.75rem 1rem; }
   #flare { grid-area: 2 / 1 / 3 / 3; }

@@ -1,19 +1,47 @@
+import browser
 import ./controls { Controls }
 import ./gallery { Gallery }
 import ./garden_view { GardenView }
+import ./notices { Notice }
 import ./play
 
+// Keys that went down to flare. A day usually ends with one still held, and its repeats and its
+// release mustn't press the button that gets the focus next.
+var flaring_keys = Set<Text>()
+
 view Page() {
-  <main class="game dark" on.keydown={press_key(event)} on.keyup={play.release(:key(event.key))}>
+  <main class="game dark" on.keydown={press_key(event)} on.keyup={release_key(event)}>
     <header><h1>"A Flash of " <em>"Throat"</em></h1></header>
     <div class="stage"><GardenView/></div>
     <Controls/>
+    <Notice/>
     <Gallery/>
   </main>
 }
 
 fn press_key(event: KeyEvent) {
-  if event.key != " " { return }
+  if event.repeat {
+    if @flaring_keys.has(event.key) { event.prevent_default() }
+    return
+  }
+
+  @flaring_keys.swap_remove(event.key)
+  match (event.key, play.phase) {
+    (" ", :playing) => flare(event)
+    ("Enter", :playing) if document.active_element?.id == "flare" => flare(event)
+    ("Escape", :playing) => play.pause()
+    ("Escape", :paused) => play.resume()
+    else => {}
+  }
+}
+
+fn flare(event: KeyEvent) {
   event.prevent_default()
+  @flaring_keys.add(event.key)
   play.press(:key(event.key))
+}
+
+fn release_key(event: KeyEvent) {
+  if @flaring_keys.swap_remove(event.key) { event.prevent_default() }
+  play.release(:key(event.key))
 }

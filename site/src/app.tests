@@ -1,12 +1,11 @@
-import test_tabs { TestColor, open_tab, wait }
-import ./helpers { color_in_garden, gold, green, orange }
+import test_tabs { TestColor, wait }
+import ./helpers { color_in_garden, gold, green, orange, start }
 
 with test_tabs
 
 test "the sun crosses the sky" {
   sunlight = TestColor { r: 255, g: 253, b: 240, a: 255 }
-  tab = open_tab("/")
-  tab.set_frame_rate(10)
+  tab = start()
   wait(100ms)
   expect color_in_garden(tab, 50, 180) == sunlight
   wait(4s)
@@ -15,7 +14,7 @@ test "the sun crosses the sky" {
 }
 
 test "each admirer wears a heart in her favorite hue" {
-  tab = open_tab("/")
+  tab = start()
   wait(100ms)
   expect color_in_garden(tab, 72, 178) == orange
   expect color_in_garden(tab, 122, 388) == green

@@ -37,3 +37,13 @@ pub fn should_flare(day: Day) -> Bool {
 
   false
 }
+
+// A demonstration begins here, so that there's something to see at once.
+pub fn before_first_flash(garden: Garden) -> Day {
+  var day = Day(garden)
+  while day.ending() is none and not (day.beat > beats_per_dive / 4 and should_flare(day)) {
+    day.tick(false)
+  }
+
+  day
+}

@@ -13,15 +13,21 @@ pub view Controls() {
     <button
       id="flare"
       class.flaring={play.today.is_flaring}
+      disabled={play.phase != :playing}
+      autofocus={play.phase == :playing}
       on.pointerdown={press_pointer(event)}
       on.pointermove={}
       on.pointerup={play.release(:pointer(event.id))}
       on.pointercancel={play.release(:pointer(event.id))}
       on.contextmenu.prevent={}
-      on.keydown.enter={play.press(:key(event.key))}
     >
-      if @percent == 0 { "Out of energy" } else { "Hold to flare" }
-      <kbd aria-hidden="true">"Space"</kbd>
+      if play.phase == :demonstration {
+        "Demonstration"
+      } else if @percent == 0 {
+        "Out of energy"
+      } else {
+        "Hold to flare" <kbd aria-hidden="true">"Space"</kbd>
+      }
     </button>
     <label class="gauge daylight">
       <span>"Dive " <b>"{play.today.dive() + 1} of {play.today.garden.dives}"</b></span>

@@ -1,5 +1,5 @@
 import test_tabs { BrowserTab, css, wait }
-import ./helpers { start }
+import ./helpers { flare, start }
 
 with test_tabs
 
@@ -48,4 +48,28 @@ test "a tap between two frames still flashes" {
   tab = start()
   tab.press_in(css("#flare"), "enter")
   expect not is_flaring(tab) and tab.attribute(css(".energy progress"), "value") == "719"
+}
+
+test "a pause stops the day, and a key that was held doesn't stick" {
+  tab = start()
+  tab.key_down("space")
+  expect is_flaring(tab)
+  tab.hide()
+  tab.show()
+  wait(1s)
+  expect tab.is_visible("Paused") and tab.attribute(css(".daylight progress"), "value") == "48"
+  tab.click("Resume")
+  expect not is_flaring(tab)
+}
+
+test "Escape pauses and resumes, and starting over refills his energy" {
+  tab = start()
+  flare(tab, 300ms)
+  tab.press("escape")
+  expect tab.is_visible("Paused")
+  tab.press("escape")
+  expect not tab.is_visible("Paused") and tab.texts(css(".energy")) == ["Energy 90%"]
+  tab.press("escape")
+  tab.click("Start over")
+  expect not is_flaring(tab) and tab.texts(css(".energy")) == ["Energy 100%"]
 }

@@ -57,10 +57,12 @@ pub fn Day.fine_score(self) -> Int {
 }
 
 // Winning everyone earns a star. Then there's one more for no alarms, and one for a fine score.
-pub fn Day.stars(self) -> Int {
-  if @ending() != :courted { return 0 }
-  [true, @alarm_count() == 0, @score() >= @fine_score()].count(is_earned => is_earned)
+pub fn Day.goals(self) -> List<Bool> {
+  has_won = @ending() == :courted
+  [has_won, has_won and @alarm_count() == 0, has_won and @score() >= @fine_score()]
 }
+
+pub fn Day.stars(self) -> Int { @goals().count(is_earned => is_earned) }
 
 pub fn Day.tick(edit self, is_held: Bool) {
   spec was_over = old @ending() is not none

@@ -49,7 +49,7 @@ const double_swoop = through([
 
 const first_light = Garden {
   name: "First Light",
-  advice: "Each admirer has a heart that rides the fan. Flare as it reaches her.",
+  advice: "He flies by himself. When a sweeping heart reaches its admirer, hold Space or press the garden.",
   dives: 5,
   flight: left_loop,
   watchers: [

@@ -16,6 +16,8 @@ pub fn start() -> BrowserTab {
   tab = open_tab("/")
   tab.resize(500, 1000)
   tab.set_frame_rate(10)
+  wait(200ms)
+  tab.click("Start")
   expect tab.attribute(css(".daylight progress"), "value") == "0"
   tab
 }

@@ -1,20 +1,47 @@
 // The state of the game that's on the page.
+import ./coach
 import ./day { Day, ticks_per_second }
 import ./gardens { gardens }
 
 // A stalled frame slows the game down, so that it can't skip past an opening.
 const longest_frame_ms = 100.0
 
+// The coach plays the demonstration. The last flash lingers for a moment before the results come.
+pub type Phase = demonstration | playing | paused | lingering | over
+
 // Whatever is holding the button down. He flares until all of them have let go.
 pub type Hold = key(Text) | pointer(Int)
 
+pub var phase = Phase.demonstration
 pub var garden_index = 0
 pub live garden = gardens[@garden_index]
-pub var today = Day(gardens[0])
-pub var holds = Set<Hold>()
+pub var today = coach.before_first_flash(gardens[0])
+var holds = Set<Hold>()
 
 // A press that's over before the next tick still counts for that tick.
 var has_fresh_press = false
+
+pub fn visit(index: Int) {
+  @garden_index = index
+  @today = coach.before_first_flash(@garden)
+  @phase = :demonstration
+}
+
+pub fn start() {
+  @today = Day(@garden)
+  resume()
+}
+
+pub fn pause() {
+  if @phase == :playing { @phase = :paused }
+}
+
+// A release may have gone unheard while the game was stopped, so this begins with nothing held.
+pub fn resume() {
+  @holds = Set<Hold>()
+  @has_fresh_press = false
+  @phase = :playing
+}
 
 pub fn press(hold: Hold) {
   @holds.add(hold)
@@ -23,7 +50,16 @@ pub fn press(hold: Hold) {
 
 pub fn release(hold: Hold) { @holds.swap_remove(hold) }
 
+task pause_when_away {
+  loop {
+    await Window.wait_for(["blur", "visibilitychange"])
+    pause()
+  }
+}
+
 task keep_time {
+  run while @phase is :playing | :demonstration
+
   var last_frame = await Window.next_frame()
   var owed_ticks = 0.0
   loop {
@@ -32,12 +68,25 @@ task keep_time {
     last_frame = now
     while owed_ticks >= 1.0 {
       owed_ticks -= 1.0
-      tick()
+      if @phase == :playing { tick() } else if @phase == :demonstration { demonstrate() }
     }
   }
+}
+
+task linger {
+  run while @phase == :lingering
+
+  await sleep(1500ms)
+  @phase = :over
 }
 
 fn tick() {
   @today.tick(@has_fresh_press or not @holds.is_empty())
   @has_fresh_press = false
+  if @today.ending() is not none { @phase = :lingering }
+}
+
+fn demonstrate() {
+  @today.tick(coach.should_flare(@today))
+  if @today.ending() is not none { @today = Day(@garden) }
 }

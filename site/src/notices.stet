@@ -1,0 +1,71 @@
+// What's laid over the garden before a day, during a pause, and at the end.
+import icons { Icon }
+import ./day { Day, Ending }
+import ./gardens { gardens }
+import ./play
+
+pub view Notice() {
+  match play.phase {
+    :demonstration => <Welcome key={play.garden_index}/>
+    :paused => <Pause/>
+    :over => <Results day={play.today}/>
+    :playing | :lingering => {}
+  }
+}
+
+view Welcome() {
+  <section class="notice welcome">
+    <div>
+      <h2>"Show each admirer her favorite color"</h2>
+      <p>{play.garden.advice}</p>
+    </div>
+    <button class="primary" autofocus on.click={play.start()}>"Start"</button>
+  </section>
+}
+
+view Pause() {
+  <section class="notice">
+    <h2>"Paused"</h2>
+    <footer>
+      <button on.click={play.start()}>"Start over"</button>
+      <button class="primary" autofocus on.click={play.resume()}>"Resume"</button>
+    </footer>
+  </section>
+}
+
+table headline(ending: Ending) -> Str {
+  :courted    => "Every heart is yours"
+  :chased_off => "Chased out of the garden"
+  :sunset     => "The day is over"
+}
+
+view Results(day: Day) {
+  ending = day.ending() else return
+  can_go_on = ending == :courted and play.garden_index + 1 < gardens.size
+  goals = ["Win every admirer", "Do it with no alarms", "Do it with {day.fine_score()} points"]
+
+  <section class="notice results">
+    <h2>{headline(ending)}</h2>
+    <p class="total"><b>{day.score().with_commas()}</b> " points"</p>
+    <ul>
+      for i, is_earned in day.goals() key i {
+        <li class.earned={is_earned}>
+          <span role="img" aria-label={if is_earned { "Earned" } else { "Missed" }}>
+            <Icon name={icons.star}/>
+          </span>
+          {goals[i]}
+        </li>
+      }
+    </ul>
+    <footer>
+      <button class.primary={not can_go_on} autofocus={not can_go_on} on.click={play.start()}>
+        "Play again"
+      </button>
+      if can_go_on {
+        <button class="primary" autofocus on.click={play.visit(play.garden_index + 1)}>
+          "Next garden"
+        </button>
+      }
+    </footer>
+  </section>
+}

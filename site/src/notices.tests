@@ -1,0 +1,48 @@
+import test_tabs { css, open_tab, wait }
+import ./helpers { flare, score, start }
+
+with test_tabs
+
+test "the demonstration plays by itself, and Space starts a fresh day" {
+  tab = open_tab("/")
+  tab.set_frame_rate(10)
+  wait(1s)
+  expect tab.is_disabled("Demonstration") and score(tab) == "200"
+  tab.press("space")
+  wait(200ms)
+  expect score(tab) == "0" and tab.texts(css(".energy")) == ["Energy 100%"]
+}
+
+test "a perfect day earns three stars, and the key that's still held doesn't skip them" {
+  set_time_limit(5m)
+  tab = start()
+
+  // These flashes begin at beats 7200, 14784 and 34656.
+  for gap in [7500ms, 7800ms] {
+    wait(gap)
+    flare(tab, 400ms)
+  }
+
+  wait(20600ms)
+  tab.key_down("space")
+  wait(2s)
+  tab.key_repeat("space")
+  tab.key_up("space")
+  expect tab.is_visible("Every heart is yours") and tab.is_visible("600 points")
+  expect tab.texts(css(".results .earned"))
+    == ["Win every admirer", "Do it with no alarms", "Do it with 510 points"]
+  tab.click("Next garden")
+  expect tab.texts(css(".gallery h2")) == ["The Neighbor"]
+}
+
+test "a day that ends with admirers waiting earns no stars" {
+  set_time_limit(5m)
+  tab = start()
+  wait(7500ms)
+  flare(tab, 400ms)
+  wait(34s)
+  expect tab.is_visible("The day is over") and tab.is_visible("200 points")
+  expect tab.count(css(".results .earned")) == 0 and not tab.is_visible("Next garden")
+  tab.click("Play again")
+  expect score(tab) == "0" and tab.is_enabled("Hold to flare")
+}
