@@ -17,7 +17,7 @@
   grid-template:
     "top top" auto
     "stage portraits" auto
-    "controls portraits" 1fr / minmax(0, max(30rem, (100dvh - 11.25rem) * 1000 / 660)) 18.5rem;
+    "controls portraits" 1fr / minmax(0, max(30rem, (100dvh - 9.5rem) * 1000 / 660)) 18.5rem;
   gap: 0.75rem 1rem;
   justify-content: center;
   min-height: 100dvh;
@@ -29,6 +29,20 @@
 .game > header { grid-area: top; display: flex; flex-wrap: wrap; align-items: center; gap: 0.5rem 1.5rem; }
 h1 { margin: 0; font-size: 1.75rem; font-weight: 500; }
 h1 em { padding-right: 0.1em; background: linear-gradient(90deg, #ff6680, #ffc83d, #4be3a0); background-clip: text; color: transparent; }
+
+nav { display: flex; gap: 0.35rem; margin-inline: auto; }
+nav button { display: grid; place-items: center; gap: 0; width: 3.25rem; height: 2.5rem; padding: 0.25rem 0; border: 1px solid var(--edge); border-radius: 0.6rem; color: var(--mist); font-weight: 600; line-height: 1; }
+nav button:hover { background: var(--panel); }
+nav button[aria-pressed="true"] { border-color: var(--cream); background: var(--panel); color: var(--cream); }
+nav span { display: flex; color: #587880; font-size: 0.6rem; }
+nav span svg { width: 0.65rem; height: 0.65rem; }
+.tools { display: flex; justify-content: end; width: 18.5rem; }
+
+.help { width: 36rem; background: var(--panel); color: var(--cream); }
+.help h2 { outline: none; font-size: 1.5rem; }
+.help dl { display: block; }
+.help dt { margin-top: 0.9rem; color: #ffc36b; font-weight: 600; }
+.help dd { margin: 0; }
 
 .stage { grid-area: stage; position: relative; }
 #garden { display: block; width: 100%; height: auto; border-radius: 1rem; touch-action: none; user-select: none; -webkit-user-select: none; }
@@ -105,6 +119,11 @@ progress::-moz-progress-bar { background: var(--fill); }
 @media (max-width: 52rem) {
   .notice { grid-area: controls; place-self: stretch; max-width: none; margin: 0; padding: 0.75rem 1rem; background: var(--panel); }
   .game { grid-template: "top" auto "stage" auto "controls" auto "portraits" 1fr / minmax(0, 1fr); padding: 0.5rem; }
+  .game > header { gap: 0.25rem; justify-content: space-between; }
+  h1 { font-size: 1.5rem; }
+  nav { order: 1; width: 100%; }
+  nav button { flex: 1; min-width: 0; }
+  .tools { width: auto; }
   .controls { grid-template-columns: 1fr 1fr; gap: 0.75rem 1rem; }
   #flare { grid-area: 2 / 1 / 3 / 3; }
   #flare kbd { display: none; }

@@ -1,9 +1,11 @@
 import browser
+import widgets/tooltips { Tooltips }
 import ./controls { Controls }
 import ./gallery { Gallery }
 import ./garden_view { GardenView }
 import ./notices { Notice }
 import ./play
+import ./top_bar { TopBar }
 
 // Keys that went down to flare. A day usually ends with one still held, and its repeats and its
 // release mustn't press the button that gets the focus next.
@@ -11,11 +13,12 @@ var flaring_keys = Set<Text>()
 
 view Page() {
   <main class="game dark" on.keydown={press_key(event)} on.keyup={release_key(event)}>
-    <header><h1>"A Flash of " <em>"Throat"</em></h1></header>
+    <TopBar/>
     <div class="stage"><GardenView/></div>
     <Controls/>
     <Notice/>
     <Gallery/>
+    <Tooltips/>
   </main>
 }
 

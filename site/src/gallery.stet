@@ -80,7 +80,7 @@ view Forecast(watcher: Watcher) {
   live good_dives = coach.good_dives(play.garden, watcher)
   live label = "Good dives: {numbers_of(@good_dives)}"
 
-  <span class="forecast" role="img" aria-label={@label} title={@label}>
+  <span class="forecast" role="img" aria-label={@label} data-tip={@label}>
     for dive, is_good in @good_dives key dive {
       <i class.good={is_good} class.now={dive == play.today.dive()}></i>
     }

@@ -1,7 +1,9 @@
 // A tenth of a second is 24 ticks. That's 96 beats with folded feathers, and 24 while he flares.
 // The beats at which each hue crosses each perch were worked out apart from this program.
 import test_tabs { css, wait }
-import ./helpers { black, card, flare, gold, green, orange, score, start, throat_seen_by }
+import ./helpers {
+  black, card, color_in_garden, flare, gold, green, orange, score, start, throat_seen_by,
+}
 
 with test_tabs
 
@@ -40,4 +42,41 @@ test "each admirer's dots mark her good dives" {
   expect tab.name_of(css("#portrait-Goldie .forecast")) == "Good dives: 4, 5"
   expect tab.count(css("#portrait-Poppy .good.now")) == 1
   expect tab.count(css("#portrait-Goldie .good:not(.now)")) == 2
+}
+
+test "each flash that a rival sees costs 100 points, and the third ends the day" {
+  set_time_limit(2m)
+  tab = start(garden: "The Neighbor")
+  wait(3200ms)
+  flare(tab, 400ms)
+  expect card(tab, "Rufus") == "Rufus 0 Rival Unaware Saw black"
+
+  // Rufus gets orange from beat 3344, gold from 3512 and green from 3680.
+  wait(300ms)
+  flare(tab, 100ms)
+  expect card(tab, "Rufus") == "Rufus -100 Rival 1 alarm Saw orange" and score(tab) == "-100"
+  expect throat_seen_by(tab, "Rufus") == orange
+  for _ in 0..2 {
+    wait(100ms)
+    flare(tab, 100ms)
+  }
+
+  wait(2s)
+  expect card(tab, "Rufus") == "Rufus -300 Rival 3 alarms Saw green" and score(tab) == "-300"
+  expect tab.is_visible("Chased out of the garden") and tab.is_visible("-300 points")
+}
+
+test "a rival behind leaves is in the fan's shadow, and sees only leaves" {
+  set_time_limit(2m)
+  tab = start(garden: "Behind the Hedge")
+  wait(22700ms)
+  flare(tab, 400ms)
+  expect card(tab, "Thorn") == "Thorn 0 Rival Unaware Saw leaves"
+  expect card(tab, "Olive") == "Olive +200 Loves green Won Saw green"
+
+  // These points are just in front of the two birds.
+  lit = color_in_garden(tab, 200, 352)
+  shaded = color_in_garden(tab, 160, 230)
+  expect lit.g > lit.r + 50 and lit.g > lit.b + 30
+  expect shaded.b > shaded.g and shaded.b > shaded.r
 }

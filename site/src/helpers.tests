@@ -12,11 +12,12 @@ pub fn color_in_garden(tab: BrowserTab, x: Int, y: Int) -> TestColor {
 }
 
 // A small window and few frames keep the tests quick.
-pub fn start() -> BrowserTab {
+pub fn start(garden: Str = "First Light") -> BrowserTab {
   tab = open_tab("/")
   tab.resize(500, 1000)
   tab.set_frame_rate(10)
   wait(200ms)
+  tab.click("{garden}, 0 stars")
   tab.click("Start")
   expect tab.attribute(css(".daylight progress"), "value") == "0"
   tab

@@ -47,6 +47,9 @@ view Results(day: Day) {
   <section class="notice results">
     <h2>{headline(ending)}</h2>
     <p class="total"><b>{day.score().with_commas()}</b> " points"</p>
+    if play.bests.get(day.garden.name) is some(best) {
+      <p class="muted">"Your best win here is {best.score}."</p>
+    }
     <ul>
       for i, is_earned in day.goals() key i {
         <li class.earned={is_earned}>

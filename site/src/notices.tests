@@ -31,8 +31,11 @@ test "a perfect day earns three stars, and the key that's still held doesn't ski
   expect tab.is_visible("Every heart is yours") and tab.is_visible("600 points")
   expect tab.texts(css(".results .earned"))
     == ["Win every admirer", "Do it with no alarms", "Do it with 510 points"]
+  expect tab.is_visible("Your best win here is 600.")
   tab.click("Next garden")
   expect tab.texts(css(".gallery h2")) == ["The Neighbor"]
+  tab.reload()
+  expect tab.is_visible("First Light, 3 stars") and tab.count(css("nav .earned")) == 3
 }
 
 test "a day that ends with admirers waiting earns no stars" {

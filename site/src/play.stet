@@ -1,7 +1,9 @@
 // The state of the game that's on the page.
+import storage
 import ./coach
 import ./day { Day, ticks_per_second }
 import ./gardens { gardens }
+import ./records { Best, Records }
 
 // A stalled frame slows the game down, so that it can't skip past an opening.
 const longest_frame_ms = 100.0
@@ -20,6 +22,9 @@ var holds = Set<Hold>()
 
 // A press that's over before the next tick still counts for that tick.
 var has_fresh_press = false
+
+live saved = storage.slot("records", Records {})
+pub live bests = @saved.value.by_garden
 
 pub fn visit(index: Int) {
   @garden_index = index
@@ -83,7 +88,15 @@ task linger {
 fn tick() {
   @today.tick(@has_fresh_press or not @holds.is_empty())
   @has_fresh_press = false
-  if @today.ending() is not none { @phase = :lingering }
+  if @today.ending() is not none { finish() }
+}
+
+fn finish() {
+  @phase = :lingering
+  if @today.stars() == 0 { return }
+  name = copy @garden.name
+  latest = Best { score: @today.score(), stars: @today.stars() }
+  @saved.change(it => it.add(name, latest))
 }
 
 fn demonstrate() {

@@ -1,0 +1,34 @@
+import widgets/dialog { Dialog }
+import ./day { most_alarms }
+import ./portrait { alarm_penalty, best_bonus, win_points }
+
+pub view Help(on.close) {
+  <Dialog class="help" aria-label="How to play" on.close={on.close()}>
+    <h2 tabindex="-1" autofocus>"How to play"</h2>
+    <dl>
+      <dt>"One button"</dt>
+      <dd>
+        "Hold Space, the big button or the garden itself to spread his feathers. Time slows, and "
+        "his energy drains. Each new dive brings back a third of it."
+      </dd>
+      <dt>"A mirror at his throat"</dt>
+      <dd>
+        "His feathers throw the sunlight in a narrow fan, and look black from everywhere else. The "
+        "fan is red toward the sun and violet away from it. Its faint ghost shows where it would "
+        "fall, and only you can see that."
+      </dd>
+      <dt>"Admirers"</dt>
+      <dd>
+        "Each has a heart that rides her favorite color. Flare as it crosses her eye until she's "
+        "won. She gives {win_points + best_bonus} points, once, and showing her other colors first "
+        "wears that down to {win_points}. The lit dots on her portrait are her good dives."
+      </dd>
+      <dt>"Rivals"</dt>
+      <dd>
+        "Any color at all alarms one, and costs {alarm_penalty} points. After {most_alarms} alarms "
+        "you're chased off. Nobody can see through the round clumps of leaves, so use them."
+      </dd>
+    </dl>
+    <button on.click={on.close()}>"Close"</button>
+  </Dialog>
+}

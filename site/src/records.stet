@@ -1,0 +1,21 @@
+// The player's best results, which are saved in the browser.
+import json { Json }
+
+pub data Best { score: Int, stars: Int } where 1 <= stars <= 3
+pub Best is Json
+
+pub data Records { by_garden: Map<Text, Best> = Map() }
+pub Records is Json
+
+// The best score and the most stars may come from different days.
+pub fn Records.add(edit self, garden: Str, latest: Best) {
+  claim @by_garden.get(garden) is some(best) and is_as_good(best, latest)
+  claim every name, before in old @by_garden {
+    @by_garden.get(name) is some(after) and is_as_good(after, before)
+  }
+
+  edit kept = @by_garden.get_or_insert(garden, latest)
+  kept = Best { score: max(kept.score, latest.score), stars: max(kept.stars, latest.stars) }
+}
+
+spec fn is_as_good(a: Best, b: Best) -> Bool { a.score >= b.score and a.stars >= b.stars }

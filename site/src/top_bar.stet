@@ -1,0 +1,60 @@
+// The title, the choice of garden, and the small buttons.
+import icons { Icon }
+import ./gardens { gardens }
+import ./help { Help }
+import ./play
+
+pub view TopBar() {
+  var shows_help = false
+
+  <header>
+    <h1>"A Flash of " <em>"Throat"</em></h1>
+    <nav aria-label="Gardens">
+      for index in 0..gardens.size { <GardenButton index={index}/> }
+    </nav>
+    <div class="tools">
+      <button
+        class="ghost icon"
+        aria-label="Pause"
+        data-tip="Pause"
+        data-tip-keys="Esc"
+        disabled={play.phase != :playing}
+        on.click={play.pause()}
+      >
+        <Icon name={icons.pause}/>
+      </button>
+      <button
+        class="ghost icon"
+        aria-label="How to play"
+        data-tip="How to play"
+        on.click={
+          play.pause()
+          @shows_help = true
+        }
+      >
+        <Icon name={icons.info}/>
+      </button>
+    </div>
+    if @shows_help { <Help on.close={@shows_help = false}/> }
+  </header>
+}
+
+view GardenButton(index: Int) {
+  live name = gardens[index].name
+  live stars = play.bests.get(@name)?.stars else 0
+
+  <button
+    class="plain"
+    aria-label="{@name}, {@stars.with_noun("star", "stars")}"
+    aria-pressed={index == play.garden_index}
+    data-tip={@name}
+    on.click={play.visit(index)}
+  >
+    "{index + 1}"
+    <span>
+      for star in 0..3 {
+        <i class.earned={star < @stars}><Icon name={icons.star}/></i>
+      }
+    </span>
+  </button>
+}
