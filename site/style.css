@@ -27,6 +27,7 @@
 }
 
 .game > header { grid-area: top; display: flex; flex-wrap: wrap; align-items: center; gap: 0.5rem 1.5rem; }
+h2, h3 { font-family: var(--font-heading); }
 h1 { margin: 0; font-size: 1.75rem; font-weight: 500; }
 h1 em { padding-right: 0.1em; background: linear-gradient(90deg, #ff6680, #ffc83d, #4be3a0); background-clip: text; color: transparent; }
 
@@ -46,6 +47,7 @@ nav span svg { width: 0.65rem; height: 0.65rem; }
 
 .stage { grid-area: stage; position: relative; }
 #garden { display: block; width: 100%; height: auto; border-radius: 1rem; touch-action: none; user-select: none; -webkit-user-select: none; }
+.tag { position: absolute; top: 0.6rem; right: 0.6rem; margin: 0; padding: 0.1rem 0.7rem; border-radius: 1rem; background: #0a191eaa; font-size: 0.8125rem; }
 
 .controls { grid-area: controls; align-self: start; display: grid; grid-template-columns: 1fr minmax(0, 20rem) 1fr; align-items: center; gap: 0.75rem 2rem; }
 .gauge { gap: 0.35rem; color: var(--mist); font-variant-numeric: tabular-nums; }
@@ -55,8 +57,8 @@ nav span svg { width: 0.65rem; height: 0.65rem; }
 .daylight { --fill: #ffc36b; }
 
 progress { appearance: none; display: block; width: 100%; height: 0.5rem; border: 0; border-radius: 1rem; overflow: hidden; background: var(--edge); }
-progress::-webkit-progress-bar { background: none; }
-progress::-webkit-progress-value { background: var(--fill); transition: none; }
+progress::-webkit-progress-bar { height: 100%; background: none; }
+progress::-webkit-progress-value { height: 100%; background: var(--fill); transition: none; }
 progress::-moz-progress-bar { background: var(--fill); }
 
 #flare { height: 3.75rem; gap: 0.75rem; border: 0; border-radius: 2rem; background: var(--cream); color: var(--night); font-size: 1.15rem; font-weight: 600; touch-action: none; user-select: none; -webkit-user-select: none; }
@@ -70,6 +72,7 @@ progress::-moz-progress-bar { background: var(--fill); }
 .gallery ul { display: grid; gap: 0.5rem; margin: 0; padding: 0; list-style: none; }
 .score { margin: 0; color: var(--mist); white-space: nowrap; }
 .score b { color: var(--cream); font-size: 1.5rem; font-variant-numeric: tabular-nums; }
+.legend { margin: 0.6rem 0.25rem 0; color: var(--mist); font-size: 0.8125rem; }
 
 .portrait { display: flex; align-items: center; gap: 0.5rem; margin: 0; padding: 0.4rem 0.7rem 0 0; overflow: hidden; border: 1px solid var(--edge); border-radius: 0.75rem; background: var(--panel); }
 .portrait canvas { flex: none; align-self: end; width: 7rem; height: auto; }
@@ -104,7 +107,8 @@ progress::-moz-progress-bar { background: var(--fill); }
 .notice footer { display: flex; justify-content: center; gap: 0.75rem; }
 .notice button { height: 2.75rem; padding-inline: 1.5rem; border-radius: 2rem; font-size: 1rem; }
 .notice .primary { background: var(--cream); color: var(--night); font-weight: 600; }
-.welcome { place-self: start center; grid-template-columns: 1fr auto; align-items: center; max-width: 36rem; margin: 0.75rem; padding: 0.8rem 1.25rem; text-align: left; }
+.welcome { grid-area: controls; place-self: start stretch; grid-template-columns: 1fr auto; align-items: center; padding: 0; border: 0; text-align: left; }
+.welcome button { width: min(16rem, 24vw); height: 3.75rem; font-size: 1.15rem; }
 .welcome h2 { font-size: 1.4rem; }
 .welcome p, .total { color: var(--mist); }
 .total b { color: var(--cream); font-size: 2.5rem; line-height: 1; }
@@ -128,4 +132,12 @@ progress::-moz-progress-bar { background: var(--fill); }
   #flare { grid-area: 2 / 1 / 3 / 3; }
   #flare kbd { display: none; }
   .gallery ul { grid-template-columns: repeat(auto-fill, minmax(10.5rem, 1fr)); }
+  .stage { justify-self: center; width: min(100%, 95dvh * 1000 / 660); }
+  .welcome h2 { font-size: 1.1rem; }
+  .portrait { gap: 0.25rem; padding-right: 0.4rem; }
+  .portrait canvas { width: 29%; }
+  .facts { font-size: 0.6875rem; }
+  .facts h3, .points { font-size: 0.8125rem; }
+  .forecast { gap: 2px; }
+  .forecast i { width: 5px; height: 5px; }
 }

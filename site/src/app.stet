@@ -14,8 +14,11 @@ var flaring_keys = Set<Text>()
 view Page() {
   <main class="game dark" on.keydown={press_key(event)} on.keyup={release_key(event)}>
     <TopBar/>
-    <div class="stage"><GardenView/></div>
-    <Controls/>
+    <div class="stage">
+      <GardenView/>
+      if play.phase == :demonstration { <p class="tag">"Demonstration"</p> }
+    </div>
+    if play.phase != :demonstration { <Controls/> }
     <Notice/>
     <Gallery/>
     <Tooltips/>
@@ -30,15 +33,15 @@ fn press_key(event: KeyEvent) {
 
   @flaring_keys.swap_remove(event.key)
   match (event.key, play.phase) {
-    (" ", :playing) => flare(event)
-    ("Enter", :playing) if document.active_element?.id == "flare" => flare(event)
+    (" ", :playing) => hold_key(event)
+    ("Enter", :playing) if document.active_element?.id == "flare" => hold_key(event)
     ("Escape", :playing) => play.pause()
     ("Escape", :paused) => play.resume()
     else => {}
   }
 }
 
-fn flare(event: KeyEvent) {
+fn hold_key(event: KeyEvent) {
   event.prevent_default()
   @flaring_keys.add(event.key)
   play.press(:key(event.key))

@@ -1,5 +1,5 @@
-import test_tabs { TestColor, wait }
-import ./helpers { color_in_garden, gold, green, orange, start }
+import test_tabs { TestColor, css, wait }
+import ./helpers { color_in_garden, flare, gold, green, orange, start }
 
 with test_tabs
 
@@ -19,4 +19,12 @@ test "each admirer wears a heart in her favorite hue" {
   expect color_in_garden(tab, 72, 178) == orange
   expect color_in_garden(tab, 122, 388) == green
   expect color_in_garden(tab, 928, 508) == gold
+}
+
+test "the busiest gardens fit a phone" {
+  set_time_limit(2m)
+  tab = start(garden: each("The Neighbor", "Figure of Eight"))
+  tab.resize(360, 740)
+  flare(tab, 300ms)
+  expect not tab.overflows_horizontally(css("html, .facts"))
 }

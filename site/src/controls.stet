@@ -21,9 +21,7 @@ pub view Controls() {
       on.pointercancel={play.release(:pointer(event.id))}
       on.contextmenu.prevent={}
     >
-      if play.phase == :demonstration {
-        "Demonstration"
-      } else if @percent == 0 {
+      if @percent == 0 {
         "Out of energy"
       } else {
         "Hold to flare" <kbd aria-hidden="true">"Space"</kbd>

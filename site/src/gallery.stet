@@ -19,6 +19,9 @@ pub view Gallery() {
         <Card watcher={watcher} portrait={portrait}/>
       }
     </ul>
+    <p class="legend">
+      "Each strip is the last flash as that bird saw it. Lit dots are an admirer's good dives."
+    </p>
   </section>
 }
 

@@ -7,7 +7,7 @@ test "the demonstration plays by itself, and Space starts a fresh day" {
   tab = open_tab("/")
   tab.set_frame_rate(10)
   wait(1s)
-  expect tab.is_disabled("Demonstration") and score(tab) == "200"
+  expect tab.is_visible("Demonstration") and score(tab) == "200"
   tab.press("space")
   wait(200ms)
   expect score(tab) == "0" and tab.texts(css(".energy")) == ["Energy 100%"]
