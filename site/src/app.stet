@@ -21,6 +21,9 @@ view Page() {
     if play.phase != :demonstration { <Controls/> }
     <Notice/>
     <Gallery/>
+    <p id="news" class="sr-only" role="status">
+      {play.latest_news.map(item => item.sentence()).join(" ")}
+    </p>
     <Tooltips/>
   </main>
 }

@@ -34,6 +34,7 @@ test "the portraits and the score follow each flash" {
   flare(tab, 100ms)
   expect card(tab, "Fern") == "Fern +176 Loves green Won Saw green" and score(tab) == "376"
   expect throat_seen_by(tab, "Fern") == green
+  expect tab.texts(css("#news")) == ["Fern saw green and is won, for 176 points."]
 }
 
 test "each admirer's dots mark her good dives" {

@@ -38,7 +38,7 @@ fn animate(canvas: HTMLCanvasElement) {
       painted = wanted
     }
 
-    stage.paint(pen, backdrop, play.today)
+    stage.paint(pen, backdrop, play.today, play.effects)
     _ = await Window.next_frame()
   }
 }

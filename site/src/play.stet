@@ -3,6 +3,8 @@ import storage
 import ./coach
 import ./day { Day, ticks_per_second }
 import ./gardens { gardens }
+import ./news { News }
+import ./paint/effects { Effects }
 import ./records { Best, Records }
 
 // A stalled frame slows the game down, so that it can't skip past an opening.
@@ -18,6 +20,8 @@ pub var phase = Phase.demonstration
 pub var garden_index = 0
 pub live garden = gardens[@garden_index]
 pub var today = coach.before_first_flash(gardens[0])
+pub var effects = Effects()
+pub var latest_news: List<News> = []
 var holds = Set<Hold>()
 
 // A press that's over before the next tick still counts for that tick.
@@ -28,13 +32,19 @@ pub live bests = @saved.value.by_garden
 
 pub fn visit(index: Int) {
   @garden_index = index
-  @today = coach.before_first_flash(@garden)
+  begin(coach.before_first_flash(@garden))
   @phase = :demonstration
 }
 
 pub fn start() {
-  @today = Day(@garden)
+  begin(Day(@garden))
   resume()
+}
+
+fn begin(take fresh_day: Day) {
+  @today = fresh_day
+  @effects = Effects()
+  @latest_news = []
 }
 
 pub fn pause() {
@@ -63,13 +73,15 @@ task pause_when_away {
 }
 
 task keep_time {
-  run while @phase is :playing | :demonstration
+  run while @phase is not :paused | :over
 
   var last_frame = await Window.next_frame()
   var owed_ticks = 0.0
   loop {
     now = await Window.next_frame()
-    owed_ticks += min(now - last_frame, longest_frame_ms) * F64(ticks_per_second) / 1000.0
+    elapsed_ms = min(now - last_frame, longest_frame_ms)
+    @effects.advance(elapsed_ms / 1000.0, @today.is_flaring)
+    owed_ticks += elapsed_ms * F64(ticks_per_second) / 1000.0
     last_frame = now
     while owed_ticks >= 1.0 {
       owed_ticks -= 1.0
@@ -86,7 +98,9 @@ task linger {
 }
 
 fn tick() {
-  @today.tick(@has_fresh_press or not @holds.is_empty())
+  happened = news.tick(edit @today, @has_fresh_press or not @holds.is_empty())
+  for item in happened { @effects.add_burst(item) }
+  if not happened.is_empty() { @latest_news = happened }
   @has_fresh_press = false
   if @today.ending() is not none { finish() }
 }
@@ -100,6 +114,7 @@ fn finish() {
 }
 
 fn demonstrate() {
-  @today.tick(coach.should_flare(@today))
+  is_held = coach.should_flare(@today)
+  for item in news.tick(edit @today, is_held) { @effects.add_burst(item) }
   if @today.ending() is not none { @today = Day(@garden) }
 }

@@ -81,9 +81,10 @@ fn blaze(pen: Pen, throat: Vector, band: Band) {
 pub fn hearts(pen: Pen, day: Day, scene: Scene, bands: [Band]) {
   throat = scene.bird.position
   for i, watcher in day.garden.watchers {
+    if day.portraits[i].is_won() or scene.sight_from(watcher.perch) == :leaves { continue }
     distance = (watcher.perch.vector() - throat).length()
     for band in bands {
-      if watcher.role != :admirer(band.hue) or day.portraits[i].is_won() { continue }
+      if watcher.role != :admirer(band.hue) { continue }
       color = rgb(color_of(band.hue)).css()
       (from, to) = (to_radians(band.from), to_radians(band.to))
       middle = throat + Vector.polar((from + to) / 2.0, distance)

@@ -7,6 +7,7 @@ import ../spectrum
 import ./audience
 import ./birds
 import ./brush { Pen }
+import ./effects { Effects }
 import ./fan
 import ./plants
 import ./scenery
@@ -23,13 +24,13 @@ pub fn paint_backdrop(pen: Pen, day: Day) {
   }
 }
 
-pub fn paint(pen: Pen, backdrop: HTMLCanvasElement, day: Day) {
+pub fn paint(pen: Pen, backdrop: HTMLCanvasElement, day: Day, effects: Effects) {
   fit(pen)
   sky.paint(pen, day.garden.hour_at(day.beat))
   pen.draw_image(backdrop, 0, 0, width, height)
   scene = day.scene()
   bands = spectrum.bands(scene.lighting())
-  if day.is_flaring { dim(pen) }
+  effects.paint_hush(pen)
   trail(pen, day.garden.flight, day.beat)
   fan.paint(pen, scene, bands, day.is_flaring)
   sky.paint_sun(pen, scene.sun)
@@ -37,11 +38,7 @@ pub fn paint(pen: Pen, backdrop: HTMLCanvasElement, day: Day) {
   fan.hearts(pen, day, scene, bands)
   for i, watcher in day.garden.watchers { audience.paint(pen, watcher, day.portraits[i]) }
   birds.flyer(pen, scene.bird, day.beat, day.is_flaring, bands.map(band => band.hue))
-}
-
-fn dim(pen: Pen) {
-  pen.fill_style = "#12063a55"
-  pen.fill_rect(0, 0, width, height)
+  effects.paint_bursts(pen)
 }
 
 fn trail(pen: Pen, flight: Flight, beat: Int) {
