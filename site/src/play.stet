@@ -6,6 +6,7 @@ import ./gardens { gardens }
 import ./news { News }
 import ./paint/effects { Effects }
 import ./records { Best, Records }
+import ./sound
 
 // A stalled frame slows the game down, so that it can't skip past an opening.
 const longest_frame_ms = 100.0
@@ -100,6 +101,7 @@ task linger {
 fn tick() {
   happened = news.tick(edit @today, @has_fresh_press or not @holds.is_empty())
   for item in happened { @effects.add_burst(item) }
+  sound.accompany(@today, happened)
   if not happened.is_empty() { @latest_news = happened }
   @has_fresh_press = false
   if @today.ending() is not none { finish() }

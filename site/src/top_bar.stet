@@ -3,9 +3,11 @@ import icons { Icon }
 import ./gardens { gardens }
 import ./help { Help }
 import ./play
+import ./sound
 
 pub view TopBar() {
   var shows_help = false
+  live sound_label = if sound.is_on { "Mute" } else { "Unmute" }
 
   <header>
     <h1>"A Flash of " <em>"Throat"</em></h1>
@@ -22,6 +24,14 @@ pub view TopBar() {
         on.click={play.pause()}
       >
         <Icon name={icons.pause}/>
+      </button>
+      <button
+        class="ghost icon"
+        aria-label={@sound_label}
+        data-tip={@sound_label}
+        on.click={sound.toggle()}
+      >
+        <Icon name={if sound.is_on { icons.volume_2 } else { icons.volume_x }}/>
       </button>
       <button
         class="ghost icon"

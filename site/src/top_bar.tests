@@ -31,3 +31,12 @@ test "records that make no sense are ignored" {
   tab.visit("/")
   expect tab.is_visible(shown)
 }
+
+test "muting is remembered, and Space still flares while that button has the focus" {
+  tab = start()
+  tab.click("Mute")
+  flare(tab, 300ms)
+  expect tab.texts(css(".energy")) == ["Energy 90%"]
+  tab.reload()
+  expect tab.is_visible("Unmute")
+}
