@@ -26,15 +26,45 @@
   color: var(--cream);
 }
 
-.game > header { grid-area: top; display: flex; flex-wrap: wrap; align-items: center; gap: 0.5rem 1.5rem; }
+.game > header {
+  grid-area: top;
+  display: flex;
+  flex-wrap: wrap;
+  align-items: center;
+  gap: 0.5rem 1.5rem;
+}
+
 h2, h3 { font-family: var(--font-heading); }
 h1 { margin: 0; font-size: 1.75rem; font-weight: 500; }
-h1 em { padding-right: 0.1em; background: linear-gradient(90deg, #ff6680, #ffc83d, #4be3a0); background-clip: text; color: transparent; }
+h1 em {
+  padding-right: 0.1em;
+  background: linear-gradient(90deg, #ff6680, #ffc83d, #4be3a0);
+  background-clip: text;
+  color: transparent;
+}
 
 nav { display: flex; gap: 0.35rem; margin-inline: auto; }
-nav button { display: grid; place-items: center; gap: 0; width: 3.25rem; height: 2.5rem; padding: 0.25rem 0; border: 1px solid var(--edge); border-radius: 0.6rem; color: var(--mist); font-weight: 600; line-height: 1; }
+nav button {
+  display: grid;
+  place-items: center;
+  gap: 0;
+  width: 3.25rem;
+  height: 2.5rem;
+  padding: 0.25rem 0;
+  border: 1px solid var(--edge);
+  border-radius: 0.6rem;
+  color: var(--mist);
+  font-weight: 600;
+  line-height: 1;
+}
+
 nav button:hover { background: var(--panel); }
-nav button[aria-pressed="true"] { border-color: var(--cream); background: var(--panel); color: var(--cream); }
+nav button[aria-pressed="true"] {
+  border-color: var(--cream);
+  background: var(--panel);
+  color: var(--cream);
+}
+
 nav span { display: flex; color: #587880; font-size: 0.6rem; }
 nav span svg { width: 0.65rem; height: 0.65rem; }
 .tools { display: flex; justify-content: end; width: 18.5rem; }
@@ -46,46 +76,143 @@ nav span svg { width: 0.65rem; height: 0.65rem; }
 .help dd { margin: 0; }
 
 .stage { grid-area: stage; position: relative; }
-#garden { display: block; width: 100%; height: auto; border-radius: 1rem; touch-action: none; user-select: none; -webkit-user-select: none; }
-.tag { position: absolute; top: 0.6rem; right: 0.6rem; margin: 0; padding: 0.1rem 0.7rem; border-radius: 1rem; background: #0a191eaa; font-size: 0.8125rem; }
+#garden {
+  display: block;
+  width: 100%;
+  height: auto;
+  border-radius: 1rem;
+  touch-action: none;
+  user-select: none;
+  -webkit-user-select: none;
+}
 
-.controls { grid-area: controls; align-self: start; display: grid; grid-template-columns: 1fr minmax(0, 20rem) 1fr; align-items: center; gap: 0.75rem 2rem; }
+.tag {
+  position: absolute;
+  top: 0.6rem;
+  right: 0.6rem;
+  margin: 0;
+  padding: 0.1rem 0.7rem;
+  border-radius: 1rem;
+  background: #0a191eaa;
+  font-size: 0.8125rem;
+}
+
+.controls {
+  grid-area: controls;
+  align-self: start;
+  display: grid;
+  grid-template-columns: 1fr minmax(0, 20rem) 1fr;
+  align-items: center;
+  gap: 0.75rem 2rem;
+}
+
 .gauge { gap: 0.35rem; color: var(--mist); font-variant-numeric: tabular-nums; }
 .gauge span { display: flex; justify-content: space-between; }
 .gauge b { color: var(--cream); }
 .energy { --fill: #4be3a0; }
 .daylight { --fill: #ffc36b; }
 
-progress { appearance: none; display: block; width: 100%; height: 0.5rem; border: 0; border-radius: 1rem; overflow: hidden; background: var(--edge); }
+progress {
+  appearance: none;
+  display: block;
+  width: 100%;
+  height: 0.5rem;
+  border: 0;
+  border-radius: 1rem;
+  overflow: hidden;
+  background: var(--edge);
+}
+
 progress::-webkit-progress-bar { height: 100%; background: none; }
 progress::-webkit-progress-value { height: 100%; background: var(--fill); transition: none; }
 progress::-moz-progress-bar { background: var(--fill); }
 
-#flare { height: 3.75rem; gap: 0.75rem; border: 0; border-radius: 2rem; background: var(--cream); color: var(--night); font-size: 1.15rem; font-weight: 600; touch-action: none; user-select: none; -webkit-user-select: none; }
-#flare.flaring { background: linear-gradient(90deg, #ff6d8c, #ffab66, #ffe46b, #6bf2a6, #73c9ff, #d09bff); box-shadow: 0 0 2rem #ffffff44; }
+#flare {
+  height: 3.75rem;
+  gap: 0.75rem;
+  border: 0;
+  border-radius: 2rem;
+  background: var(--cream);
+  color: var(--night);
+  font-size: 1.15rem;
+  font-weight: 600;
+  touch-action: none;
+  user-select: none;
+  -webkit-user-select: none;
+}
+
+#flare.flaring {
+  background: linear-gradient(90deg, #ff6d8c, #ffab66, #ffe46b, #6bf2a6, #73c9ff, #d09bff);
+  box-shadow: 0 0 2rem #ffffff44;
+}
+
 #flare:disabled { background: var(--edge); color: var(--mist); box-shadow: none; opacity: 1; }
 #flare kbd { border: 1px solid #0a191e55; background: none; color: inherit; font-size: 0.75rem; }
 
 .gallery { grid-area: portraits; }
-.gallery > header { display: flex; align-items: baseline; justify-content: space-between; gap: 0.5rem; margin-bottom: 0.5rem; }
+.gallery > header {
+  display: flex;
+  align-items: baseline;
+  justify-content: space-between;
+  gap: 0.5rem;
+  margin-bottom: 0.5rem;
+}
+
 .gallery h2 { margin: 0; font-size: 1.25rem; font-weight: 500; }
 .gallery ul { display: grid; gap: 0.5rem; margin: 0; padding: 0; list-style: none; }
 .score { margin: 0; color: var(--mist); white-space: nowrap; }
 .score b { color: var(--cream); font-size: 1.5rem; font-variant-numeric: tabular-nums; }
 .legend { margin: 0.6rem 0.25rem 0; color: var(--mist); font-size: 0.8125rem; }
 
-.portrait { display: flex; align-items: center; gap: 0.5rem; margin: 0; padding: 0.4rem 0.7rem 0 0; overflow: hidden; border: 1px solid var(--edge); border-radius: 0.75rem; background: var(--panel); }
+.portrait {
+  display: flex;
+  align-items: center;
+  gap: 0.5rem;
+  margin: 0;
+  padding: 0.4rem 0.7rem 0 0;
+  overflow: hidden;
+  border: 1px solid var(--edge);
+  border-radius: 0.75rem;
+  background: var(--panel);
+}
+
 .portrait canvas { flex: none; align-self: end; width: 7rem; height: auto; }
 .portrait.won { border-color: #4be3a0; --points: #4be3a0; }
 .portrait.alerted { border-color: #ff7a6e; --points: #ff7a6e; }
 .facts { flex: 1; min-width: 0; padding-bottom: 0.6rem; color: var(--mist); font-size: 0.8125rem; }
-.facts > :is(p, hgroup) { display: flex; align-items: center; justify-content: space-between; gap: 0.25rem; margin: 0; white-space: nowrap; }
+.facts > :is(p, hgroup) {
+  display: flex;
+  align-items: center;
+  justify-content: space-between;
+  gap: 0.25rem;
+  margin: 0;
+  white-space: nowrap;
+}
+
 .facts h3 { margin: 0; color: var(--cream); font-size: 1.1rem; font-weight: 600; }
 .points { margin: 0; color: var(--points, var(--mist)); font-size: 1rem; font-weight: 700; }
 .caption { color: var(--cream); }
+.alarm {
+  display: inline-block;
+  width: 0.55em;
+  height: 0.55em;
+  margin-left: 0.45em;
+  rotate: 45deg;
+  background: var(--sight);
+}
+
 .wish { color: color-mix(in srgb, var(--sight) 80%, white); }
 
-.strip { display: flex; height: 0.5rem; margin-top: 0.3rem; overflow: hidden; border: 1px solid var(--edge); border-radius: 1rem; background: var(--edge); }
+.strip {
+  display: flex;
+  height: 0.5rem;
+  margin-top: 0.3rem;
+  overflow: hidden;
+  border: 1px solid var(--edge);
+  border-radius: 1rem;
+  background: var(--edge);
+}
+
 .strip i { min-width: 2px; background: var(--sight); }
 .forecast { display: flex; gap: 0.2rem; }
 .forecast i { width: 0.45rem; height: 0.45rem; border-radius: 50%; background: #35555d; }
@@ -101,28 +228,74 @@ progress::-moz-progress-bar { background: var(--fill); }
 .sight-blue { --sight: #33b1ff; }
 .sight-violet { --sight: #bb6bff; }
 
-.notice { z-index: 1; grid-area: stage; place-self: center; display: grid; gap: 1rem; padding: 1.5rem 2rem; border: 1px solid #ffffff22; border-radius: 1rem; background: #0a191ee6; text-align: center; animation: appear 0.3s; }
+.notice {
+  z-index: 1;
+  grid-area: stage;
+  place-self: center;
+  display: grid;
+  gap: 1rem;
+  padding: 1.5rem 2rem;
+  border: 1px solid #ffffff22;
+  border-radius: 1rem;
+  background: #0a191ee6;
+  text-align: center;
+  animation: appear 0.3s;
+}
+
 .notice :is(h2, p, ul) { margin: 0; }
 .notice h2 { font-size: 1.75rem; font-weight: 500; }
 .notice footer { display: flex; justify-content: center; gap: 0.75rem; }
 .notice button { height: 2.75rem; padding-inline: 1.5rem; border-radius: 2rem; font-size: 1rem; }
 .notice .primary { background: var(--cream); color: var(--night); font-weight: 600; }
-.welcome { grid-area: controls; place-self: start stretch; grid-template-columns: 1fr auto; align-items: center; padding: 0; border: 0; text-align: left; }
+.welcome {
+  grid-area: controls;
+  place-self: start stretch;
+  grid-template-columns: 1fr auto;
+  align-items: center;
+  padding: 0;
+  border: 0;
+  text-align: left;
+}
+
 .welcome button { width: min(16rem, 24vw); height: 3.75rem; font-size: 1.15rem; }
 .welcome h2 { font-size: 1.4rem; }
 .welcome p, .total { color: var(--mist); }
 .total b { color: var(--cream); font-size: 2.5rem; line-height: 1; }
 .results ul { justify-self: center; padding: 0; }
-.results li { display: flex; align-items: center; gap: 0.6rem; margin: 0; color: var(--mist); font-size: 1rem; }
+.results li {
+  display: flex;
+  align-items: center;
+  gap: 0.6rem;
+  margin: 0;
+  color: var(--mist);
+  font-size: 1rem;
+}
+
 .results li span { font-size: 1.3rem; }
 .results .earned { color: var(--cream); }
 .earned svg { color: #ffdc38; fill: currentColor; }
 
 @keyframes appear { from { opacity: 0; } }
 
+@media (max-height: 47rem) {
+  .gallery:has(li:nth-child(6)) .legend { display: none; }
+}
+
 @media (max-width: 52rem) {
-  .notice { grid-area: controls; place-self: stretch; max-width: none; margin: 0; padding: 0.75rem 1rem; background: var(--panel); }
-  .game { grid-template: "top" auto "stage" auto "controls" auto "portraits" 1fr / minmax(0, 1fr); padding: 0.5rem; }
+  .notice {
+    grid-area: controls;
+    place-self: stretch;
+    max-width: none;
+    margin: 0;
+    padding: 0.75rem 1rem;
+    background: var(--panel);
+  }
+
+  .game {
+    grid-template: "top" auto "stage" auto "controls" auto "portraits" 1fr / minmax(0, 1fr);
+    padding: 0.5rem;
+  }
+
   .game > header { gap: 0.25rem; justify-content: space-between; }
   h1 { font-size: 1.5rem; }
   nav { order: 1; width: 100%; }

@@ -66,7 +66,12 @@ view Standing(portrait: Portrait) {
       </span>
     }
     :rival => {
-      <span>"Rival"</span>
+      <span>
+        "Rival"
+        for i, hue in portrait.alarms key i {
+          <i class="alarm sight-{hue.name}" role="img" aria-label="Alarmed by {hue.name}"></i>
+        }
+      </span>
       <span>
         if portrait.alarms.is_empty() {
           "Unaware"

@@ -1,6 +1,6 @@
 // A tenth of a second is 24 ticks. That's 96 beats with folded feathers, and 24 while he flares.
 // The beats at which each hue crosses each perch were worked out apart from this program.
-import test_tabs { css, wait }
+import test_tabs { css, role, wait }
 import ./helpers {
   black, card, color_in_garden, flare, gold, green, orange, score, start, throat_seen_by,
 }
@@ -64,6 +64,7 @@ test "each flash that a rival sees costs 100 points, and the third ends the day"
 
   wait(2s)
   expect card(tab, "Rufus") == "Rufus -300 Rival 3 alarms Saw green" and score(tab) == "-300"
+  for hue in ["orange", "gold", "green"] { expect tab.is_visible(role(:img, "Alarmed by {hue}")) }
   expect tab.is_visible("Chased out of the garden") and tab.is_visible("-300 points")
 }
 

@@ -23,6 +23,8 @@ pub data Garden {
   flight: Flight,
   watchers: List<Watcher>,
   boughs: List<Bough> = [],
+  // The color of its hills.
+  haze: Int = 0x3f6f80,
 } where dives >= 1
 
 pub fn Garden.sunset(self) -> Int { @dives * beats_per_dive }

@@ -61,6 +61,7 @@ const first_light = Garden {
 
 const neighbor = Garden {
   name: "The Neighbor",
+  haze: 0x5d7f58,
   advice: "A rival is watching. Keep your feathers folded while the fan is on him.",
   dives: 6,
   flight: right_loop,
@@ -74,6 +75,7 @@ const neighbor = Garden {
 
 const hedge = Garden {
   name: "Behind the Hedge",
+  haze: 0x37786b,
   advice: "Nobody sees through leaves. Flare while they hide you from a rival.",
   dives: 6,
   flight: long_swoop,
@@ -93,6 +95,7 @@ const hedge = Garden {
 
 const long_day = Garden {
   name: "The Long Day",
+  haze: 0x6a6396,
   advice: "Red needs the sun behind her, and violet needs it opposite. Wait for the hour.",
   dives: 6,
   flight: steep_dive,
@@ -112,6 +115,7 @@ const long_day = Garden {
 
 const west_wind = Garden {
   name: "West Wind",
+  haze: 0x8a7150,
   advice: "The leaves are swaying, and cover comes and goes with them.",
   dives: 6,
   flight: left_loop,
@@ -131,6 +135,7 @@ const west_wind = Garden {
 
 const figure_of_eight = Garden {
   name: "Figure of Eight",
+  haze: 0x7d5373,
   advice: "He swoops twice in each dive, and three rivals are waiting for a slip.",
   dives: 7,
   flight: double_swoop,

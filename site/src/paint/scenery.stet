@@ -11,11 +11,12 @@ const petal_colors = [0xe58fb4, 0xf3d9c4, 0xa592e0, 0xf0a58a, 0xd46a94]
 
 pub fn paint(pen: Pen, garden: Garden) {
   var rng = random.new(garden.name.bytes.sum(byte => Int(byte)))
-  hill(pen, edit rng, 335.0, 0.0, "#5f7fa070")
-  hill(pen, edit rng, 392.0, 13.0, "#3f6f80")
-  hill(pen, edit rng, 462.0, 24.0, "#295764")
-  hill(pen, edit rng, 545.0, 36.0, "#1a414b")
-  hill(pen, edit rng, 625.0, 26.0, "#102e35")
+  (haze, shade) = (rgb(garden.haze), rgb(0x0b2429))
+  hill(pen, edit rng, 335.0, 0.0, haze.css(opacity: 0.35))
+  hill(pen, edit rng, 392.0, 13.0, haze.css())
+  hill(pen, edit rng, 462.0, 24.0, haze.toward(shade, 0.35).css())
+  hill(pen, edit rng, 545.0, 36.0, haze.toward(shade, 0.65).css())
+  hill(pen, edit rng, 625.0, 26.0, haze.toward(shade, 0.9).css())
   for x in 0..width by 24 {
     root = Vector(F64(x + rng.below(20)), F64(height))
     petals =

@@ -18,7 +18,6 @@ pub fn paint_backdrop(pen: Pen, day: Day) {
   fit(pen)
   pen.clear_rect(0, 0, width, height)
   scenery.paint(pen, day.garden)
-  for watcher in day.garden.watchers { plants.perch(pen, watcher.perch) }
   for beat in 0..beats_per_dive by 64 {
     brush.disc(pen, day.garden.flight.pose_at(beat).position, 1.3, "#ffffff55")
   }
@@ -35,6 +34,7 @@ pub fn paint(pen: Pen, backdrop: HTMLCanvasElement, day: Day, effects: Effects) 
   fan.paint(pen, scene, bands, day.is_flaring)
   sky.paint_sun(pen, scene.sun)
   for i, bough in day.garden.boughs { plants.bough(pen, bough, scene.clumps[i]) }
+  for watcher in day.garden.watchers { plants.perch(pen, watcher.perch) }
   fan.hearts(pen, day, scene, bands)
   for i, watcher in day.garden.watchers { audience.paint(pen, watcher, day.portraits[i]) }
   birds.flyer(pen, scene.bird, day.beat, day.is_flaring, bands.map(band => band.hue))
