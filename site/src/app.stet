@@ -38,6 +38,7 @@ fn press_key(event: KeyEvent) {
   match (event.key, play.phase) {
     (" ", :playing) => hold_key(event)
     ("Enter", :playing) if document.active_element?.id == "flare" => hold_key(event)
+    (" ", :demonstration) if document.active_element?.tag_name != "BUTTON" => hold_key(event)
     ("Escape", :playing) => play.pause()
     ("Escape", :paused) => play.resume()
     else => {}

@@ -28,3 +28,8 @@ test "the busiest gardens fit a phone" {
   flare(tab, 300ms)
   expect not tab.overflows_horizontally(css("html, .facts"))
 }
+
+test "the page survives random use" {
+  set_time_limit(5m)
+  start().run_random_steps(30)
+}

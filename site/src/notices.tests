@@ -49,3 +49,17 @@ test "a day that ends with admirers waiting earns no stars" {
   tab.click("Play again")
   expect score(tab) == "0" and tab.is_enabled("Hold to flare")
 }
+
+test "a press on the garden starts the day, as does Space when no button has the focus" {
+  tab = open_tab("/")
+  if each(true, false) {
+    tab.click(css("#garden"))
+  } else {
+    tab.click(css("h1"))
+    tab.press("space")
+  }
+
+  wait(100ms)
+  expect tab.is_enabled("Hold to flare")
+    and tab.attribute(css(".energy progress"), "value") == "720"
+}

@@ -60,6 +60,7 @@ pub fn resume() {
 }
 
 pub fn press(hold: Hold) {
+  if @phase == :demonstration { return start() }
   @holds.add(hold)
   @has_fresh_press = true
 }
