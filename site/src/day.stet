@@ -33,6 +33,8 @@ pub type Day {
   claim every i, watcher in @garden.watchers { @portraits[i].role == watcher.role }
 
 pub fn Day.new(garden: Garden) -> Day {
+  claim every portrait in result.portraits { portrait.points() == 0 and portrait.seen is none }
+
   Day { garden, portraits: garden.watchers.map(watcher => Portrait(watcher.role)) }
 }
 
@@ -41,7 +43,12 @@ pub fn Day.scene(self) -> Scene { @garden.scene_at(@beat) }
 // Counts from 0.
 pub fn Day.dive(self) -> Int { min(@beat / beats_per_dive, @garden.dives - 1) }
 
-pub fn Day.score(self) -> Int { @portraits.sum(portrait => portrait.points()) }
+pub fn Day.score(self) -> Int {
+  // However long she's courted, no admirer is ever worth more than one win.
+  claim result <= 200 * @portraits.count(portrait => portrait.is_won())
+
+  @portraits.sum(portrait => portrait.points())
+}
 
 pub fn Day.alarm_count(self) -> Int { @portraits.sum(portrait => portrait.alarms.size) }
 
@@ -66,6 +73,7 @@ pub fn Day.stars(self) -> Int { @goals().count(is_earned => is_earned) }
 
 pub fn Day.tick(edit self, is_held: Bool) {
   spec was_over = old @ending() is not none
+  claim identical(@garden, old @garden)
   claim if was_over { identical(self, old self) }
   claim if not was_over { @is_flaring == (is_held and old @energy > 0) }
   claim if not was_over {
@@ -119,9 +127,13 @@ fn show(edit portraits: List<Portrait>, sights: [Sight], is_new_flash: Bool) {
 spec fn follows(before: Portrait, after: Portrait, sight: Sight) -> Bool {
   if after.role != before.role { return false }
   if before.is_won() { return identical(after, before) }
-  :color(hue) = sight else return after.points() == before.points() and after.charm == before.charm
+  :color(hue) = sight else {
+    is_true_picture = after.seen == sight or (before.shows_color() and after.seen == before.seen)
+    return is_true_picture and after.points() == before.points() and after.charm == before.charm
+  }
+
   after.seen == sight and match before.role {
-    :rival => after.points() < 0
+    :rival => after.points() < 0 and before.points() - 100 <= after.points() <= before.points()
     :admirer(favorite) => after.charm == before.charm + if hue == favorite { 1 } else { 0 }
   }
 }

@@ -26,3 +26,16 @@ test "the moving sun brings Poppy's hue in the morning, and Goldie's in the even
   expect coach.good_dives(first_light, first_light.watchers[0]) == [true, true, true, false, false]
   expect coach.good_dives(first_light, first_light.watchers[2]) == [false, false, false, true, true]
 }
+
+test "an alarm loses the second star, and its cost can lose the third" {
+  // Three perfect wins and an alarm make 500 of the 510 needed, and four make 700 of 680.
+  (garden, goals) = each((neighbor, [true, false, false]), (west_wind, [true, false, true]))
+  last_rival = garden.watchers[garden.watchers.size - 1]
+  var day = Day(garden)
+  while day.ending() is none {
+    is_exposed = garden.scene_at(day.beat + 1).sight_from(last_rival.perch) is :color(_)
+    day.tick(coach.should_flare(day) or (is_exposed and day.alarm_count() == 0))
+  }
+
+  expect day.alarm_count() == 1 and day.goals() == goals
+}
