@@ -49,13 +49,13 @@ proof fn parabola_dips(a: Int, b: Int, c: Int, part: Int, whole: Int) {
   claim if b <= 0 { c < 0 } else if b >= a { a - 2 * b + c < 0 } else { a * c < b * b }
 
   if b <= 0 {
+    // The lowest point is at 0.
     prove c * whole * whole < 0
   } else if b >= a {
+    // The lowest point is at 1, and this is how far above it the given point lies.
     prove (whole - part) * (2 * b * whole - a * (whole + part)) >= 0
-    prove (a - 2 * b + c) * whole * whole < 0
   } else {
-    prove a * (a * part * part - 2 * b * part * whole + c * whole * whole) < 0
+    // The lowest point is between the ends, and this completes the square.
     prove (a * part - b * whole) * (a * part - b * whole) >= 0
-    prove (a * c - b * b) * whole * whole < 0
   }
 }
