@@ -33,3 +33,10 @@ test "the page survives random use" {
   set_time_limit(5m)
   start().run_random_steps(30)
 }
+
+test "an admirer's heart rides her band of the fan, as far out as she is" {
+  set_time_limit(2m)
+  tab = start()
+  wait(8100ms)
+  expect color_in_garden(tab, 129, 252) == orange
+}
