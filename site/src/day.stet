@@ -34,6 +34,7 @@ pub type Day {
 
 pub fn Day.new(garden: Garden) -> Day {
   claim every portrait in result.portraits { portrait.points() == 0 and portrait.seen is none }
+  claim every portrait in result.portraits { portrait.charm == 0 and portrait.wrong_ticks == 0 }
 
   Day { garden, portraits: garden.watchers.map(watcher => Portrait(watcher.role)) }
 }
@@ -44,10 +45,18 @@ pub fn Day.scene(self) -> Scene { @garden.scene_at(@beat) }
 pub fn Day.dive(self) -> Int { min(@beat / beats_per_dive, @garden.dives - 1) }
 
 pub fn Day.score(self) -> Int {
+  // Each win and each alarm on a portrait is counted once, and nothing else is.
+  claim result == @portraits.sum(gift) - 100 * @portraits.sum(portrait => portrait.alarms.size)
+
   // However long she's courted, no admirer is ever worth more than one win.
   claim result <= 200 * @portraits.count(portrait => portrait.is_won())
 
   @portraits.sum(portrait => portrait.points())
+}
+
+// What a watcher has given him.
+spec fn gift(portrait: Portrait) -> Int {
+  if portrait.is_won() { 200 - min(100, portrait.wrong_ticks / 2) } else { 0 }
 }
 
 pub fn Day.alarm_count(self) -> Int { @portraits.sum(portrait => portrait.alarms.size) }
@@ -94,7 +103,12 @@ pub fn Day.tick(edit self, is_held: Bool) {
   // Every portrait follows the view from its own perch, in the scene that's then drawn.
   claim if @is_flaring and not was_over {
     every i, watcher in @garden.watchers {
-      follows(old @portraits[i], @portraits[i], @scene().sight_from(watcher.perch))
+      follows(
+        old @portraits[i],
+        @portraits[i],
+        @garden.scene_at(@beat).sight_from(watcher.perch),
+        not old @is_flaring,
+      )
     }
   }
 
@@ -115,7 +129,7 @@ pub fn Day.tick(edit self, is_held: Bool) {
 fn show(edit portraits: List<Portrait>, sights: [Sight], is_new_flash: Bool) {
   require sights.size == portraits.size
   claim portraits.size == old portraits.size
-  claim every i, sight in sights { follows(old portraits[i], portraits[i], sight) }
+  claim every i, sight in sights { follows(old portraits[i], portraits[i], sight, is_new_flash) }
 
   for i, sight in sights {
     if is_new_flash { portraits[i].blink() }
@@ -123,17 +137,24 @@ fn show(edit portraits: List<Portrait>, sights: [Sight], is_new_flash: Bool) {
   }
 }
 
-// What a player may expect of a portrait and its points, given what the watcher could see.
-spec fn follows(before: Portrait, after: Portrait, sight: Sight) -> Bool {
+// What one tick of a flash does to a portrait and its points, given what the watcher could see.
+spec fn follows(before: Portrait, after: Portrait, sight: Sight, is_new_flash: Bool) -> Bool {
   if after.role != before.role { return false }
   if before.is_won() { return identical(after, before) }
-  :color(hue) = sight else {
-    is_true_picture = after.seen == sight or (before.shows_color() and after.seen == before.seen)
-    return is_true_picture and after.points() == before.points() and after.charm == before.charm
-  }
+
+  // A color stays in the picture for the rest of its own flash, and no longer.
+  had_color = not is_new_flash and before.seen is some(:color(_))
+  :color(hue) = sight
+    else return after.seen == (if had_color { before.seen } else { some(sight) })
+      and after.points() == before.points()
+      and (after.charm, after.wrong_ticks) == (before.charm, before.wrong_ticks)
+      and after.alarms == before.alarms
 
   after.seen == sight and match before.role {
-    :rival => after.points() < 0 and before.points() - 100 <= after.points() <= before.points()
-    :admirer(favorite) => after.charm == before.charm + if hue == favorite { 1 } else { 0 }
+    :rival if had_color => after.points() == before.points() and after.alarms == before.alarms
+    :rival => after.points() == before.points() - 100 and after.alarms == before.alarms + [hue]
+    :admirer(favorite) if hue == favorite =>
+      (after.charm, after.wrong_ticks) == (before.charm + 1, before.wrong_ticks)
+    :admirer(_) => (after.charm, after.wrong_ticks) == (before.charm, before.wrong_ticks + 1)
   }
 }

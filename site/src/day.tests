@@ -59,3 +59,15 @@ test "the third alarm chases him off" {
 
   expect day.ending() == :chased_off and day.portraits[0].seen == Sight.leaves
 }
+
+test "a color stays on a portrait to the end of its flash, and a new flash wipes it" {
+  var day = hopeless_day()
+  while day.scene().sight_from(Spot(500, 150)) is not :color(_) { day.tick(false) }
+  while day.scene().sight_from(Spot(500, 150)) is :color(_) { day.tick(true) }
+  day.run(5, true)
+  expect day.is_flaring and day.portraits[1].shows_color() and day.score() == -100
+  day.tick(false)
+  expect day.portraits[1].shows_color()
+  day.tick(true)
+  expect day.portraits[1].seen == Sight.black and day.score() == -100
+}

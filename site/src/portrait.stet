@@ -40,7 +40,11 @@ pub type Portrait {
 
 pub fn Portrait.new(role: Role) -> Portrait { Portrait { role } }
 
-pub fn Portrait.is_won(self) -> Bool { @charm == charm_to_win }
+pub fn Portrait.is_won(self) -> Bool {
+  claim result == (@role is :admirer(_) and @charm >= 72)
+
+  @charm == charm_to_win
+}
 
 pub fn Portrait.is_waiting(self) -> Bool { @role is :admirer(_) and not @is_won() }
 
@@ -53,6 +57,7 @@ pub fn Portrait.worth(self) -> Int {
 
 pub fn Portrait.points(self) -> Int {
   claim if @is_won() { 100 <= result <= 200 } else { result == -100 * @alarms.size }
+  claim if @is_won() { result == 200 - min(100, @wrong_ticks / 2) }
 
   if @is_won() { @worth() } else { -alarm_penalty * @alarms.size }
 }
