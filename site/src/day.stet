@@ -1,7 +1,7 @@
 // One day in a garden, which is played a tick at a time.
 import ./flight { beats_per_dive }
 import ./garden { Garden }
-import ./portrait { Portrait }
+import ./portrait { Portrait, tick_by_tick }
 import ./scene { Scene, Sight }
 
 pub const ticks_per_second = 240
@@ -141,6 +141,10 @@ fn show(edit portraits: List<Portrait>, sights: [Sight], is_new_flash: Bool) {
 spec fn follows(before: Portrait, after: Portrait, sight: Sight, is_new_flash: Bool) -> Bool {
   if after.role != before.role { return false }
   if before.is_won() { return identical(after, before) }
+
+  // The strip has every tick of this flash, in order, and nothing of an earlier one.
+  earlier = if is_new_flash { [] } else { tick_by_tick(before.glimpses) }
+  if tick_by_tick(after.glimpses) != earlier + [sight] { return false }
 
   // A color stays in the picture for the rest of its own flash, and no longer.
   had_color = not is_new_flash and before.seen is some(:color(_))

@@ -37,6 +37,21 @@ pub type Portrait {
   claim if @role is :rival {
     @charm == 0 and (@seen is not some(:color(_)) or @alarms.size > 0)
   }
+  // The picture agrees with the strip.
+  claim @seen == picture_of(tick_by_tick(@glimpses))
+  claim every glimpse in @glimpses { glimpse.ticks >= 1 }
+
+// The sights that a strip stands for, with one for each tick.
+pub spec fn tick_by_tick(glimpses: [Glimpse]) -> [Sight] { glimpses.flat_map(ticks_of) }
+
+spec fn ticks_of(glimpse: Glimpse) -> [Sight] {
+  range_list(0, glimpse.ticks).map(_ => glimpse.sight)
+}
+
+spec fn picture_of(sights: [Sight]) -> Sight? {
+  colors = sights.filter(sight => sight is :color(_))
+  if colors.is_empty() { sights.last() } else { colors.last() }
+}
 
 pub fn Portrait.new(role: Role) -> Portrait { Portrait { role } }
 
@@ -80,6 +95,11 @@ pub fn Portrait.see(edit self, sight: Sight) {
     @seen == if sight is :color(_) or not old @shows_color() { some(sight) } else { old @seen }
   }
 
+  // The strip gains this one tick, and keeps the rest.
+  claim if not old @is_won() {
+    tick_by_tick(@glimpses) == tick_by_tick(old @glimpses) + [sight]
+  }
+
   // Her favorite hue charms an admirer, and nothing else does.
   spec is_favorite = sight is :color(hue) and old @role == :admirer(hue)
   claim @charm == min(charm_to_win, old @charm + if is_favorite { 1 } else { 0 })
@@ -101,8 +121,17 @@ pub fn Portrait.see(edit self, sight: Sight) {
 }
 
 fn add_tick(edit glimpses: List<Glimpse>, sight: Sight) {
+  proved require every glimpse in glimpses { glimpse.ticks >= 1 }
+  claim every glimpse in glimpses { glimpse.ticks >= 1 }
+  claim tick_by_tick(glimpses) == tick_by_tick(old glimpses) + [sight]
+
   if glimpses.last()?.sight == sight {
+    spec earlier = glimpses[..glimpses.size - 1]
+    spec last = glimpses[glimpses.size - 1]
+    prove glimpses == earlier + [last]
     glimpses[glimpses.size - 1].ticks += 1
+    prove glimpses == earlier + [glimpses[glimpses.size - 1]]
+    prove ticks_of(glimpses[glimpses.size - 1]) == ticks_of(last) + [sight]
   } else {
     glimpses.push(Glimpse { sight, ticks: 1 })
   }
