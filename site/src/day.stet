@@ -62,6 +62,13 @@ spec fn gift(portrait: Portrait) -> Int {
 pub fn Day.alarm_count(self) -> Int { @portraits.sum(portrait => portrait.alarms.size) }
 
 pub fn Day.ending(self) -> Ending? {
+  // Winning the last admirer wins the day, even at the instant of a third alarm or of sunset.
+  spec has_won = every portrait in @portraits { portrait.role == :rival or portrait.is_won() }
+  spec alarms = @portraits.sum(portrait => portrait.alarms.size)
+  claim (result == :courted) == has_won
+  claim (result == :chased_off) == (not has_won and alarms >= 3)
+  claim (result is none) == (not has_won and alarms < 3 and @beat < @garden.dives * 7680)
+
   if not @portraits.any(portrait => portrait.is_waiting()) { return :courted }
   if @alarm_count() >= most_alarms { return :chased_off }
   if @beat >= @garden.sunset() { return :sunset }
@@ -78,7 +85,16 @@ pub fn Day.goals(self) -> List<Bool> {
   [has_won, has_won and @alarm_count() == 0, has_won and @score() >= @fine_score()]
 }
 
-pub fn Day.stars(self) -> Int { @goals().count(is_earned => is_earned) }
+pub fn Day.stars(self) -> Int {
+  spec is_unseen = every portrait in @portraits { portrait.alarms.is_empty() }
+  spec admirers = @portraits.count(portrait => portrait.role != :rival)
+  claim if @ending() != :courted { result == 0 }
+  claim if @ending() == :courted {
+    result == 1 + (if is_unseen { 1 } else { 0 }) + (if @score() >= 170 * admirers { 1 } else { 0 })
+  }
+
+  @goals().count(is_earned => is_earned)
+}
 
 pub fn Day.tick(edit self, is_held: Bool) {
   spec was_over = old @ending() is not none

@@ -2,19 +2,30 @@ import ./flight { Flight }
 import ./garden { Bough, Role, Watcher }
 import ./plane { Spot }
 
-// The admirer is buried in leaves, so she can't be won. The fan crosses the rival on every dive.
-fn hopeless_day() -> Day {
+// The fan crosses the open perch on every dive, and the other is buried in leaves.
+const open_perch = Spot(500, 150)
+const buried_perch = Spot(900, 400)
+
+fn day_with(watchers: [(Role, Spot)]) -> Day {
   Day(Garden {
     name: "Test",
     advice: "",
     dives: 4,
     flight: Flight { guides: [Spot(500, 200), Spot(300, 380), Spot(500, 560), Spot(700, 380)] },
-    watchers: [
-      Watcher { name: "Ann", role: :admirer(:gold), perch: Spot(900, 400) },
-      Watcher { name: "Rex", role: :rival, perch: Spot(500, 150) },
-    ],
-    boughs: [Bough { center: Spot(900, 400), radius: 30 }],
+    watchers: watchers.map(((role, perch)) => Watcher { name: "", role, perch }),
+    boughs: [Bough { center: buried_perch, radius: 30 }],
   })
+}
+
+fn hopeless_day() -> Day {
+  day_with([(:admirer(:gold), buried_perch), (:rival, open_perch)])
+}
+
+fn Day.wait_for(edit self, sight: Sight) {
+  while @scene().sight_from(open_perch) != sight {
+    expect @ending() is none
+    @tick(false)
+  }
 }
 
 fn Day.run(edit self, ticks: Int, is_held: Bool) {
@@ -49,7 +60,7 @@ test "the day ends at sunset, and stays ended" {
 
 test "the third alarm chases him off" {
   var day = hopeless_day()
-  while day.scene().sight_from(Spot(500, 150)) is not :color(_) { day.tick(false) }
+  while day.scene().sight_from(open_perch) is not :color(_) { day.tick(false) }
   for flashes in 1..=3 {
     expect day.ending() is none
     day.run(5, true)
@@ -62,12 +73,37 @@ test "the third alarm chases him off" {
 
 test "a color stays on a portrait to the end of its flash, and a new flash wipes it" {
   var day = hopeless_day()
-  while day.scene().sight_from(Spot(500, 150)) is not :color(_) { day.tick(false) }
-  while day.scene().sight_from(Spot(500, 150)) is :color(_) { day.tick(true) }
+  while day.scene().sight_from(open_perch) is not :color(_) { day.tick(false) }
+  while day.scene().sight_from(open_perch) is :color(_) { day.tick(true) }
   day.run(5, true)
   expect day.is_flaring and day.portraits[1].shows_color() and day.score() == -100
   day.tick(false)
   expect day.portraits[1].shows_color()
   day.tick(true)
   expect day.portraits[1].seen == Sight.black and day.score() == -100
+}
+
+test "the last win beats a third alarm at the same instant, but not a tick later" {
+  (second_flash, ending, score) = each((36, Ending.courted, -100), (35, Ending.chased_off, -300))
+  var day = day_with([(:admirer(:orange), open_perch), (:rival, open_perch)])
+  day.wait_for(:color(:orange))
+  for ticks in [35, second_flash] {
+    day.run(ticks, true)
+    day.tick(false)
+  }
+
+  expect day.ending() is none
+  day.tick(true)
+  expect day.alarm_count() == 3 and day.ending() == ending and day.score() == score
+}
+
+test "a score that just meets the goal earns the third star, and a point less doesn't" {
+  (wrong_ticks, score, is_fine) = each((60, 170, true), (62, 169, false))
+  var day = day_with([(:admirer(:orange), open_perch)])
+  day.wait_for(:color(:red))
+  day.run(wrong_ticks, true)
+  day.wait_for(:color(:orange))
+  day.run(72, true)
+  expect (day.score(), day.fine_score()) == (score, 170)
+  expect day.goals() == [true, true, is_fine]
 }
