@@ -14,6 +14,13 @@ pub fn Records.add(edit self, garden: Str, latest: Best) {
     @by_garden.get(name) is some(after) and is_as_good(after, before)
   }
 
+  // Nothing is recorded that wasn't earned, and no other garden's record changes.
+  spec earlier = (old @by_garden).get(garden) else latest
+  claim @by_garden.get(garden) is some(best)
+    and (best.score == latest.score or best.score == earlier.score)
+    and (best.stars == latest.stars or best.stars == earlier.stars)
+  claim every name, after in @by_garden { name == garden or (old @by_garden).get(name) == after }
+
   edit kept = @by_garden.get_or_insert(garden, latest)
   kept = Best { score: max(kept.score, latest.score), stars: max(kept.stars, latest.stars) }
 }
