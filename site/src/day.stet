@@ -33,6 +33,8 @@ pub type Day {
   claim every i, watcher in @garden.watchers { @portraits[i].role == watcher.role }
 
 pub fn Day.new(garden: Garden) -> Day {
+  claim identical(result.garden, garden)
+  claim (result.beat, result.energy, result.is_flaring) == (0, 720, false)
   claim every portrait in result.portraits { portrait.points() == 0 and portrait.seen is none }
   claim every portrait in result.portraits { portrait.charm == 0 and portrait.wrong_ticks == 0 }
 
@@ -42,7 +44,12 @@ pub fn Day.new(garden: Garden) -> Day {
 pub fn Day.scene(self) -> Scene { @garden.scene_at(@beat) }
 
 // Counts from 0.
-pub fn Day.dive(self) -> Int { min(@beat / beats_per_dive, @garden.dives - 1) }
+pub fn Day.dive(self) -> Int {
+  claim 0 <= result < @garden.dives and result * 7680 <= @beat
+  claim @beat < (result + 1) * 7680 or result == @garden.dives - 1
+
+  min(@beat / beats_per_dive, @garden.dives - 1)
+}
 
 pub fn Day.score(self) -> Int {
   // Each win and each alarm on a portrait is counted once, and nothing else is.
@@ -106,6 +113,11 @@ pub fn Day.tick(edit self, is_held: Bool) {
       full_energy,
       old @energy - (if @is_flaring { 1 } else { 0 }) + (@dive() - old @dive()) * energy_per_dive,
     )
+  }
+
+  // Time always moves on, and flaring slows it to a quarter.
+  claim if not was_over {
+    @beat == old @beat + if @is_flaring { 1 } else { 4 }
   }
 
   // Folded feathers show nothing to anybody.
