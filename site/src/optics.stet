@@ -13,7 +13,11 @@ pub const fan_half_width = 18 * degree
 pub data Lighting { sun: Bearing, feathers: Bearing }
 
 // The middle of the fan, which is where a mirror would send the sunlight.
-pub fn Lighting.reflection(self) -> Bearing { bearing(2 * @feathers - @sun) }
+pub fn Lighting.reflection(self) -> Bearing {
+  claim turn(@feathers, result) == turn(@sun, @feathers)
+
+  bearing(2 * @feathers - @sun)
+}
 
 // Returns none if the throat looks black from that direction.
 pub fn Lighting.hue_toward(self, perch: Bearing) -> Hue? {
@@ -22,6 +26,13 @@ pub fn Lighting.hue_toward(self, perch: Bearing) -> Hue? {
     == (turn(@feathers, @sun).abs() < 90 * degree
       and turn(@feathers, perch).abs() < 90 * degree
       and turn(@reflection(), perch).abs() < 18 * degree)
+
+  // Red ends at a slant of 7°, and each hue after it is 11° wide, apart from violet.
+  spec slant = turn(@feathers, perch).abs() - turn(@feathers, @sun).abs() / 3
+  claim if result is some(hue) {
+    (hue == :red or slant >= 7 * degree + 11 * degree * (Int(hue) - 1))
+      and (hue == :violet or slant < 7 * degree + 11 * degree * Int(hue))
+  }
 
   arriving = turn(@sun, @feathers)
   leaving = turn(@feathers, perch)
