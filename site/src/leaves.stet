@@ -42,6 +42,47 @@ pub proof fn any_leaf_in_the_way_blocks(clump: Clump, from: Spot, to: Spot, part
   if covers_part_way(clump, from, to, part, whole) { parabola_dips(a, b, c, part, whole) }
 }
 
+// Leaves hide nothing else: if a line is blocked, one of its ends is inside the clump, or else the
+// point between them that's nearest to the clump's center is.
+pub proof fn only_a_leaf_in_the_way_blocks(clump: Clump, from: Spot, to: Spot) {
+  spec line_x = to.x - from.x
+  spec line_y = to.y - from.y
+  spec part = (clump.center.x - from.x) * line_x + (clump.center.y - from.y) * line_y
+  spec whole = line_x * line_x + line_y * line_y
+  claim if clump.blocks(from, to) {
+    covers_part_way(clump, from, to, 0, 1)
+      or covers_part_way(clump, from, to, 1, 1)
+      or (0 < part < whole and covers_part_way(clump, from, to, part, whole))
+  }
+
+  if clump.blocks(from, to) and 0 < part < whole {
+    nearest_is_inside(
+      line_x,
+      line_y,
+      clump.center.x - from.x,
+      clump.center.y - from.y,
+      clump.radius,
+    )
+  }
+}
+
+// If a line from the origin passes within the radius of a center, its nearest point is that close.
+proof fn nearest_is_inside(line_x: Int, line_y: Int, center_x: Int, center_y: Int, radius: Int) {
+  spec part = center_x * line_x + center_y * line_y
+  spec whole = line_x * line_x + line_y * line_y
+  spec beside = center_x * line_y - center_y * line_x
+  spec x = line_x * part - center_x * whole
+  spec y = line_y * part - center_y * whole
+
+  require whole > 0 and beside * beside < radius * radius * whole
+
+  claim x * x + y * y < radius * radius * whole * whole
+
+  prove x == -beside * line_y and y == beside * line_x
+  prove x * x + y * y == beside * beside * whole
+  prove (radius * radius * whole - beside * beside) * whole > 0
+}
+
 // If at² - 2bt + c is negative for some t from 0 to 1, it's negative at its lowest point there.
 proof fn parabola_dips(a: Int, b: Int, c: Int, part: Int, whole: Int) {
   require a >= 0 and 0 <= part <= whole and whole > 0

@@ -28,5 +28,9 @@ pub fn Vector.radians(self) -> F64 { @y.atan2(@x) }
 pub fn Vector.bearing(self) -> Bearing { angles.from_radians(@radians()) }
 
 pub fn Vector.spot(self) -> Spot {
+  claim if @x.abs() <= 1e6 and @y.abs() <= 1e6 {
+    (F64(result.x) - @x).abs() <= 0.501 and (F64(result.y) - @y).abs() <= 0.501
+  }
+
   Spot(@x.round().to_int_clamped(), @y.round().to_int_clamped())
 }
