@@ -1,8 +1,9 @@
 // A tenth of a second is 24 ticks. That's 96 beats with folded feathers, and 24 while he flares.
 // The beats at which each hue crosses each perch were worked out apart from this program.
-import test_tabs { css, role, wait }
+import test_tabs { BrowserTab, css, role, wait }
 import ./helpers {
-  black, card, color_in_garden, flare, gold, green, orange, score, start, throat_seen_by,
+  black, blue, card, color_in_garden, color_in_portrait, flare, gold, green, is_leafy, orange, red,
+  score, start, throat_seen_by, violet,
 }
 
 with test_tabs
@@ -81,4 +82,65 @@ test "a rival behind leaves is in the fan's shadow, and sees only leaves" {
   shaded = color_in_garden(tab, 160, 230)
   expect lit.g > lit.r + 50 and lit.g > lit.b + 30
   expect shaded.b > shaded.g and shaded.b > shaded.r
+}
+
+fn count_leafy_points(tab: BrowserTab, name: Str) -> Int {
+  points = [(7, 6), (-25, 0), (25, 0), (0, -28), (0, 25)]
+  points.count(((x, y)) => is_leafy(color_in_portrait(tab, name, x, y)))
+}
+
+test "a portrait is filled with leaves if that's what was seen, until the next flash" {
+  set_time_limit(2m)
+  tab = start(garden: "Behind the Hedge")
+  expect count_leafy_points(tab, "Olive") == 0
+
+  // Leaves hide him from Olive until beat 171.
+  flare(tab, 100ms)
+  expect tab.name_of(css("#portrait-Olive canvas")) == "Olive: Saw leaves"
+  expect count_leafy_points(tab, "Olive") == 5
+  wait(1s)
+  flare(tab, 100ms)
+  expect tab.name_of(css("#portrait-Olive canvas")) == "Olive: Saw black"
+  expect count_leafy_points(tab, "Olive") == 0 and throat_seen_by(tab, "Olive") == black
+}
+
+test "red, violet and blue are pictured as they're named, and a new flash wipes an old color" {
+  set_time_limit(2m)
+  tab = start(garden: "The Long Day")
+
+  // Ruby gets red from beat 4571 to 4800. Iris gets violet from 5414, and blue from 5454.
+  wait(4800ms)
+  flare(tab, 100ms)
+  expect card(tab, "Ruby") == "Ruby 0 Loves red 33% Saw red" and throat_seen_by(tab, "Ruby") == red
+  wait(800ms)
+  flare(tab, 200ms)
+  expect card(tab, "Iris") == "Iris 0 Loves blue 0% Saw violet"
+  expect throat_seen_by(tab, "Iris") == violet
+  expect card(tab, "Ruby") == "Ruby 0 Loves red 33% Saw black"
+  expect throat_seen_by(tab, "Ruby") == black
+  wait(100ms)
+  flare(tab, 100ms)
+  expect card(tab, "Iris") == "Iris 0 Loves blue 33% Saw blue"
+  expect throat_seen_by(tab, "Iris") == blue
+}
+
+test "a strip shows each sight in order, as wide as it was long" {
+  set_time_limit(2m)
+  tab = start()
+
+  // The flash is beats 481 to 720. Fern gets green from 501, gold from 522, and orange from 636 to
+  // 706.
+  wait(500ms)
+  flare(tab, 1s)
+  stretches = [("black", 20), ("green", 21), ("gold", 114), ("orange", 70), ("black", 15)]
+  boxes = tab.bounding_boxes(css("#portrait-Fern .strip i"))
+  expect boxes.size == stretches.size
+
+  // The strip has a border of one pixel.
+  whole = tab.bounding_box(css("#portrait-Fern .strip")).width - 2.0
+  for i, (sight, ticks) in stretches {
+    stretch = css("#portrait-Fern .strip i:nth-child({i + 1})")
+    expect tab.attribute(stretch, "class") == "sight-{sight}"
+    expect (boxes[i].width - whole * F64(ticks) / 240.0).abs() < 0.1
+  }
 }

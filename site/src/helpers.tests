@@ -1,9 +1,17 @@
 import test_tabs { BrowserTab, TestColor, css, open_tab, wait }
 
 pub const black = TestColor { r: 13, g: 12, b: 20, a: 255 }
+pub const red = TestColor { r: 255, g: 46, b: 91, a: 255 }
 pub const orange = TestColor { r: 255, g: 134, b: 41, a: 255 }
 pub const gold = TestColor { r: 255, g: 220, b: 56, a: 255 }
 pub const green = TestColor { r: 53, g: 236, b: 132, a: 255 }
+pub const blue = TestColor { r: 51, g: 177, b: 255, a: 255 }
+pub const violet = TestColor { r: 187, g: 107, b: 255, a: 255 }
+
+// Leaves come in many shades, which are all a duller green than the fan's.
+pub fn is_leafy(color: TestColor) -> Bool {
+  color.r + 25 < color.g < 220 and color.b + 25 < color.g
+}
 
 // Reads the canvas at a point that's given in the garden's own coordinates.
 pub fn color_in_garden(tab: BrowserTab, x: Int, y: Int) -> TestColor {
@@ -33,9 +41,11 @@ pub fn card(tab: BrowserTab, name: Str) -> Text { tab.texts(css("#portrait-{name
 
 pub fn score(tab: BrowserTab) -> Text { tab.texts(css(".score b")).join("") }
 
-// The color of the throat in a watcher's portrait.
-pub fn throat_seen_by(tab: BrowserTab, name: Str) -> TestColor {
+// Reads a watcher's picture at a point that's measured from the middle of what she saw.
+pub fn color_in_portrait(tab: BrowserTab, name: Str, x: Int, y: Int) -> TestColor {
   picture = css("#portrait-{name} canvas")
   scale = tab.bounding_box(picture).width / 112.0
-  tab.color_at(picture, 81.0 * scale, 46.0 * scale)
+  tab.color_at(picture, F64(74 + x) * scale, F64(40 + y) * scale)
 }
+
+pub fn throat_seen_by(tab: BrowserTab, name: Str) -> TestColor { color_in_portrait(tab, name, 7, 6) }
