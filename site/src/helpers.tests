@@ -48,4 +48,6 @@ pub fn color_in_portrait(tab: BrowserTab, name: Str, x: Int, y: Int) -> TestColo
   tab.color_at(picture, F64(74 + x) * scale, F64(40 + y) * scale)
 }
 
-pub fn throat_seen_by(tab: BrowserTab, name: Str) -> TestColor { color_in_portrait(tab, name, 7, 6) }
+pub fn throat_seen_by(tab: BrowserTab, name: Str) -> TestColor {
+  color_in_portrait(tab, name, 7, 6)
+}

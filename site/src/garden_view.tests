@@ -1,0 +1,94 @@
+// What the player sees on the canvas has to be what the rules go by.
+import test_tabs { BrowserTab, TestColor, css, wait }
+import ./angles { degree, to_radians }
+import ./gardens { gardens }
+import ./helpers { blue, color_in_garden, gold, green, is_leafy, orange, red, start, violet }
+import ./optics { Hue }
+import ./plane { Vector }
+import ./scene { Scene }
+
+with test_tabs
+
+// Pauses West Wind, and returns the scene that should then be on the canvas.
+fn freeze(tab: BrowserTab, beat: Int) -> Scene {
+  tab.press("escape")
+  wait(100ms)
+  expect tab.attribute(css(".daylight progress"), "value") == "{beat}"
+  garden = gardens.first_where(garden => garden.name == "West Wind") else panic("it's gone")
+  garden.scene_at(beat)
+}
+
+fn color_at(tab: BrowserTab, point: Vector) -> TestColor {
+  color_in_garden(tab, point.spot().x, point.spot().y)
+}
+
+// The fan's glints make it a little paler in places.
+fn hue_of(color: TestColor) -> Hue? {
+  index = try [red, orange, gold, green, blue, violet].find_where(
+    pure => max((color.r - pure.r).abs(), max((color.g - pure.g).abs(), (color.b - pure.b).abs()))
+      <= 50
+  )
+  Hue.all[index]
+}
+
+test "swaying leaves are drawn just where they block the view" {
+  set_time_limit(2m)
+  (time, beat, centers) = each((2900ms, 2784, [204, 794]), (8600ms, 8256, [136, 706]))
+  tab = start(garden: "West Wind")
+  wait(time)
+  scene = freeze(tab, beat)
+  expect scene.clumps.map(clump => clump.center.x) == centers
+  for clump in scene.clumps {
+    for angle in [0, 60, 120, 180, 300] {
+      outward = Vector.polar(to_radians(angle * degree), F64(clump.radius))
+      expect is_leafy(color_at(tab, clump.center.vector() + outward * 0.9))
+      expect not is_leafy(color_at(tab, clump.center.vector() + outward * 1.2))
+    }
+  }
+}
+
+test "the fan is painted in the hue that a watcher there would see, and stops at leaves" {
+  set_time_limit(2m)
+
+  // A clump shades the orange and red of the first fan.
+  (time, beat, hues) = each(
+    (500ms, 576, "green gold"),
+    (5600ms, 5472, "green blue violet"),
+    (6400ms, 6240, "red orange gold green"),
+  )
+
+  tab = start(garden: "West Wind")
+  wait(time)
+  tab.key_down("space")
+  wait(400ms)
+  scene = freeze(tab, beat)
+  var painted = List<Text>()
+  for offset in -24..=24 {
+    angle = scene.lighting().reflection() + offset * degree
+    [before, point, after] = [-5, 0, 5].map(
+      nudge => scene.bird.position + Vector.polar(to_radians(angle + nudge), 200.0)
+    ) else continue
+
+    // A pixel on an edge is a blend of both sides.
+    sight = scene.sight_from(point.spot())
+    if scene.sight_from(before.spot()) != sight or scene.sight_from(after.spot()) != sight {
+      continue
+    }
+
+    expect hue_of(color_at(tab, point)) == if sight is :color(hue) { some(hue) } else { none }
+    if sight is :color(hue) and not painted.has(hue.name) { painted.push(hue.name) }
+  }
+
+  expect painted.join(" ") == hues
+}
+
+test "he's drawn where he flies, facing the way that he's going" {
+  set_time_limit(2m)
+  emerald = TestColor { r: 35, g: 168, b: 119, a: 255 }
+  tab = start(garden: "West Wind")
+  wait(3600ms)
+  bird = freeze(tab, 3456).bird
+  forward = bird.velocity / bird.velocity.length()
+  expect color_at(tab, bird.position - forward * 35.0) == emerald
+  expect color_at(tab, bird.position + forward * 35.0) != emerald
+}
