@@ -8,6 +8,10 @@ fn is_flaring(tab: BrowserTab) -> Bool {
   tab.count(css("#flare.flaring")) == 1
 }
 
+fn beat(tab: BrowserTab) -> Int {
+  tab.attribute(css(".daylight progress"), "value")?.to_int() else panic("there's no gauge")
+}
+
 test "a full tank is three seconds of flaring" {
   set_time_limit(2m)
   tab = start()
@@ -44,6 +48,27 @@ test "he flares until the last finger lifts, or the touch is interrupted" {
   expect not is_flaring(tab)
 }
 
+test "an interrupted touch on the button lets go, and a right click doesn't flare" {
+  tab = start()
+  tab.right_click(css("#garden"))
+  expect not is_flaring(tab) and tab.attribute(css(".energy progress"), "value") == "720"
+  tab.finger_down(css("#flare"), 100.0, 20.0)
+  expect is_flaring(tab)
+  tab.cancel_touch()
+  expect not is_flaring(tab)
+}
+
+test "the day keeps its pace on a fast screen, and slows down on one that stalls" {
+  // A frame is worth a tenth of a second at most, which is 96 beats.
+  (frames_a_second, beats) = each((40, 960), (5, 480))
+  tab = start()
+  tab.set_frame_rate(frames_a_second)
+  wait(1s)
+  before = beat(tab)
+  wait(1s)
+  expect beat(tab) - before == beats
+}
+
 test "a tap between two frames still flashes" {
   tab = start()
   tab.press_in(css("#flare"), "enter")
@@ -56,6 +81,19 @@ test "a pause stops the day, and a key that was held doesn't stick" {
   expect is_flaring(tab)
   tab.hide()
   tab.show()
+  wait(1s)
+  expect tab.is_visible("Paused") and tab.attribute(css(".daylight progress"), "value") == "48"
+  tab.click("Resume")
+  expect not is_flaring(tab)
+}
+
+test "losing the focus pauses the day, though the page is still in view" {
+  tab = start()
+  tab.key_down("space")
+  expect is_flaring(tab)
+
+  // This is the first control, so the focus leaves the window.
+  tab.press_in("First Light, 0 stars", "shift+tab")
   wait(1s)
   expect tab.is_visible("Paused") and tab.attribute(css(".daylight progress"), "value") == "48"
   tab.click("Resume")
