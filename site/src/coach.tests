@@ -1,0 +1,26 @@
+import ./gardens { gardens }
+
+// Plays a day in which he courts one admirer on one dive, with perfect timing and no alarms.
+fn can_win_unseen(garden: Garden, index: Int, dive: Int) -> Bool {
+  admirer = garden.watchers[index]
+  rivals = garden.watchers.filter(watcher => watcher.role == :rival)
+  var day = Day(garden)
+  while day.dive() < dive { day.tick(false) }
+  while day.dive() == dive and day.ending() is none {
+    next = garden.scene_at(day.beat + 1)
+    is_liked = next.sight_from(admirer.perch) is :color(hue) and admirer.role == :admirer(hue)
+    day.tick(is_liked and rivals.all(rival => next.sight_from(rival.perch) is :black | :leaves))
+  }
+
+  expect day.alarm_count() == 0
+  day.portraits[index].is_won()
+}
+
+test "a dive is marked good just when she can be won on it alone, with no alarm" {
+  set_time_limit(2m)
+  garden = gardens[each(0..gardens.size)]
+  for index, watcher in garden.watchers {
+    expect good_dives(garden, watcher)
+      == List.filled_by(garden.dives, dive => can_win_unseen(garden, index, dive))
+  }
+}
