@@ -1,4 +1,4 @@
-import test_tabs { css, open_tab, wait }
+import test_tabs { becomes_true, css, open_tab, wait }
 import ./helpers { flare, score, start }
 
 with test_tabs
@@ -38,6 +38,40 @@ test "a perfect day earns three stars, and the key that's still held doesn't ski
   expect tab.is_visible("First Light, 3 stars") and tab.count(css("nav .earned")) == 3
 }
 
+test "a clumsy win earns two stars, and keeps what another tab has saved meanwhile" {
+  set_time_limit(5m)
+  tab = start()
+
+  // Poppy gets red from beat 50, which wears her bonus away. The later flashes are a perfect day's.
+  flare(tab, 1200ms)
+  for gap in [7200ms, 7800ms] {
+    wait(gap)
+    flare(tab, 400ms)
+  }
+
+  other_tabs = `{"by_garden":{"West Wind":{"score":700,"stars":3}}}`
+  tab.store(:local, "records", other_tabs, is_heard: false)
+  wait(20600ms)
+  flare(tab, 2s)
+  expect tab.is_visible("500 points") and tab.is_visible("Your best win here is 500.")
+  expect tab.texts(css(".results .earned")) == ["Win every admirer", "Do it with no alarms"]
+  expect tab.name_of(css(".results li:last-child span")) == "Missed"
+  tab.reload()
+  expect tab.is_visible("First Light, 2 stars") and tab.is_visible("West Wind, 3 stars")
+  expect tab.count(css("nav .earned")) == 5
+}
+
+test "the demonstration starts over once it has won, and earns the player nothing" {
+  set_time_limit(5m)
+  tab = open_tab("/")
+  tab.resize(500, 1000)
+  tab.set_frame_rate(10)
+  tab.click("The Neighbor, 0 stars")
+  expect becomes_true(30s, () => score(tab) == "400")
+  expect becomes_true(30s, () => score(tab) == "0")
+  expect tab.is_visible("Demonstration") and tab.stored(:local, "records") is none
+}
+
 test "a day that ends with admirers waiting earns no stars" {
   set_time_limit(5m)
   tab = start()
@@ -46,6 +80,7 @@ test "a day that ends with admirers waiting earns no stars" {
   wait(34s)
   expect tab.is_visible("The day is over") and tab.is_visible("200 points")
   expect tab.count(css(".results .earned")) == 0 and not tab.is_visible("Next garden")
+  expect tab.stored(:local, "records") is none
   tab.click("Play again")
   expect score(tab) == "0" and tab.is_enabled("Hold to flare")
 }
