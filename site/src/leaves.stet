@@ -78,9 +78,8 @@ proof fn nearest_is_inside(line_x: Int, line_y: Int, center_x: Int, center_y: In
 
   claim x * x + y * y < radius * radius * whole * whole
 
+  // The step from the center to that point is at right angles to the line.
   prove x == -beside * line_y and y == beside * line_x
-  prove x * x + y * y == beside * beside * whole
-  prove (radius * radius * whole - beside * beside) * whole > 0
 }
 
 // If at² - 2bt + c is negative for some t from 0 to 1, it's negative at its lowest point there.

@@ -126,12 +126,10 @@ fn add_tick(edit glimpses: List<Glimpse>, sight: Sight) {
   claim tick_by_tick(glimpses) == tick_by_tick(old glimpses) + [sight]
 
   if glimpses.last()?.sight == sight {
+    // Only the last stretch grows.
     spec earlier = glimpses[..glimpses.size - 1]
-    spec last = glimpses[glimpses.size - 1]
-    prove glimpses == earlier + [last]
     glimpses[glimpses.size - 1].ticks += 1
     prove glimpses == earlier + [glimpses[glimpses.size - 1]]
-    prove ticks_of(glimpses[glimpses.size - 1]) == ticks_of(last) + [sight]
   } else {
     glimpses.push(Glimpse { sight, ticks: 1 })
   }
