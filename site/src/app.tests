@@ -1,5 +1,5 @@
 import test_tabs { TestColor, css, wait }
-import ./helpers { color_in_garden, flare, gold, green, orange, start }
+import ./helpers { color_in_garden, color_in_portrait, flare, gold, green, orange, start }
 
 with test_tabs
 
@@ -39,4 +39,21 @@ test "an admirer's heart rides her band of the fan, as far out as she is" {
   tab = start()
   wait(8100ms)
   expect color_in_garden(tab, 129, 252) == orange
+}
+
+test "once she's won, her heart leaves the fan, her badge lights up and her portrait blushes" {
+  set_time_limit(2m)
+  blush = TestColor { r: 255, g: 143, b: 168, a: 255 }
+  tab = start()
+  wait(7500ms)
+  flare(tab, 200ms)
+  expect color_in_portrait(tab, "Poppy", -54, 22) != blush
+  flare(tab, 200ms)
+  expect color_in_portrait(tab, "Poppy", -54, 22) == blush
+
+  // This is the instant of the test above.
+  wait(500ms)
+  expect tab.attribute(css(".daylight progress"), "value") == "7776"
+  expect color_in_garden(tab, 129, 252) != orange
+  expect color_in_garden(tab, 72, 178) == TestColor { r: 255, g: 255, b: 255, a: 255 }
 }

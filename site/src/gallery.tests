@@ -35,6 +35,8 @@ test "the portraits and the score follow each flash" {
   flare(tab, 100ms)
   expect card(tab, "Fern") == "Fern +176 Loves green Won Saw green" and score(tab) == "376"
   expect throat_seen_by(tab, "Fern") == green
+  expect tab.texts(css(".wish.sight-green")) == ["Loves green"]
+  expect tab.count(css("#portrait-Goldie .now:nth-child(2)")) == 1
   expect tab.texts(css("#news")) == ["Fern saw green and is won, for 176 points."]
 }
 
@@ -65,7 +67,11 @@ test "each flash that a rival sees costs 100 points, and the third ends the day"
 
   wait(2s)
   expect card(tab, "Rufus") == "Rufus -300 Rival 3 alarms Saw green" and score(tab) == "-300"
-  for hue in ["orange", "gold", "green"] { expect tab.is_visible(role(:img, "Alarmed by {hue}")) }
+  for hue in ["orange", "gold", "green"] {
+    expect tab.is_visible(role(:img, "Alarmed by {hue}"))
+    expect tab.name_of(css(".alarm.sight-{hue}")) == "Alarmed by {hue}"
+  }
+
   expect tab.is_visible("Chased out of the garden") and tab.is_visible("-300 points")
 }
 

@@ -6,6 +6,7 @@ import ./helpers { blue, color_in_garden, gold, green, is_leafy, orange, red, st
 import ./optics { Hue }
 import ./plane { Vector }
 import ./scene { Scene }
+import ./spectrum
 
 with test_tabs
 
@@ -91,4 +92,34 @@ test "he's drawn where he flies, facing the way that he's going" {
   forward = bird.velocity / bird.velocity.length()
   expect color_at(tab, bird.position - forward * 35.0) == emerald
   expect color_at(tab, bird.position + forward * 35.0) != emerald
+}
+
+test "his throat and the fan blaze only while he flares" {
+  set_time_limit(2m)
+  is_flaring = each(true, false)
+  tab = start(garden: "West Wind")
+  wait(6400ms)
+  if is_flaring { tab.key_down("space") }
+  wait(if is_flaring { 400ms } else { 100ms })
+  scene = freeze(tab, 6240)
+
+  // The nearer ring crosses his ruff, and the farther one the fan.
+  for distance in [14.0, 180.0] {
+    ring = List.filled_by(24, i => Vector.polar(to_radians(15 * i * degree), distance))
+    expect ring.any(step => hue_of(color_at(tab, scene.bird.position + step)) is not none)
+      == is_flaring
+  }
+}
+
+test "an admirer's heart leaves the fan while leaves hide her" {
+  // Sage is hidden from beat 605.
+  (time, beat, has_heart) = each((600ms, 576, true), (700ms, 672, false))
+  tab = start(garden: "West Wind")
+  wait(time)
+  scene = freeze(tab, beat)
+  band = spectrum.bands(scene.lighting()).first_where(band => band.hue == :green)
+    else panic("there's no green")
+  distance = (Vector(130.0, 470.0) - scene.bird.position).length()
+  heart = scene.bird.position + Vector.polar(to_radians((band.from + band.to) / 2), distance)
+  expect (color_at(tab, heart) == green) == has_heart
 }
