@@ -20,7 +20,8 @@ Hold Space, the big button or the garden itself to flare. Escape pauses.
 - Each flash in which a rival sees any color costs 100 points, and the third alarm ends the day. If
   the last admirer is won at that same instant, the day counts as won.
 - Flaring slows time to a quarter. He has three seconds of energy, and each new dive restores one.
-- The sun shifts the colors, so the lit dots on a portrait mark the dives on which she can be won.
+- The sun shifts the colors, so the lit dots on a portrait mark the dives that are enough by
+  themselves to win her with no alarm.
 
 A portrait shows the last color of the latest flash, or black or leaves if there was none, and its
 strip shows all of that flash. An admirer who's won keeps the flash that won her, and a rival keeps a
@@ -29,31 +30,60 @@ mark for each alarm. Leaves block only the view, and never shade him from the su
 ## The rules that it keeps
 
 **Each watcher's color comes from the angles between the sun, the feathers and the perch.** It's
-proved that turning all three together changes nothing, and that there's color exactly when the sun
-and the perch are in front of the feathers and the perch is within 18° of the sun's reflection.
-Which hue goes with which angle, and working out the angles from positions, are only tested.
+proved that all three directions are taken at his throat, and that turning them together changes
+nothing. There's color exactly when the sun and the perch are in front of the feathers and the perch
+is within 18° of the sun's reflection. The hue is proved too: it goes by the perch's angle from the
+feathers, less a third of the sun's, and turns from red to orange at 7° and onward every 11°.
+Rounding each direction to a tenth of a degree is only tested, against a model of a mirror, all day
+in every garden. So is where the sun, the bird and the swaying leaves are at each instant.
 
-**Leaves block the view.** It's proved that if any point of the line from his throat to a watcher's
-eye is inside a clump, that watcher sees leaves. That a clear line is never blocked is only tested.
+**Leaves block the view.** It's proved that a watcher sees leaves exactly when some point of the
+line from his throat to that watcher's eye is inside a clump. For this, his throat is taken to be at
+the nearest whole point of the garden, which is 1000 across.
 
 **The portrait and the score always agree.** The score isn't stored, but is added up from the
-portraits. It's proved that a portrait changes only while he flares, and takes what can be seen from
-its own perch. Only her favorite hue charms an admirer, and she has points exactly when she's won,
-when her portrait shows that hue. A rival who's shown seeing color has cost 100 points for each
-alarm, and black or leaves never change anyone's points. The exact bonus, and that each new flash
-can alarm a rival again, are only tested.
+portraits. All of this is proved:
+
+- A portrait changes only while he flares, and takes what can be seen from its own perch.
+- Its strip has every tick of the latest flash, in order, and its picture is the strip's last color,
+  or the last sight if there's no color. A new flash wipes both, unless she's been won.
+- An admirer is won by 72 ticks of her favorite hue, and is then pictured seeing it. She gives 200
+  points, less one for each two ticks of other hues, and never under 100.
+- A rival costs 100 points for every flash in which he sees color, once for each.
+- Black or leaves never change anyone's points, and the score is exactly those wins less those
+  alarms.
 
 **Each admirer can be won only once.** It's proved that her portrait and her points never change for
 the rest of the day, and that the score is at most 200 for each admirer who's won.
 
+**A day ends as it should.** It's proved that the day is won exactly when every admirer is, even at
+the instant of a third alarm or of sunset. Otherwise the third alarm or sunset ends it, and nothing
+changes afterward. Only a won day has stars: one, another for no alarms, and another for at least
+170 points an admirer.
+
 It's also proved that every tick of flaring costs energy, that he can't flare without any, and that
-adding a result never makes a garden's record worse. The proofs are about calls that return, and
+flaring slows time to a quarter. Adding a result never makes a garden's record worse, or better than
+what was earned, and leaves the other gardens' alone. The proofs are about calls that return, and
 don't rule out a panic.
 
-All that's drawn or shown is only tested, as are the controls, the endings, the stars and saving.
-Page tests play whole days, and read back the figures and some of the pixels. Other tests show that
-perfect timing earns three stars in every garden, and that holding the button all day earns none.
-Nothing checks how the sound sounds.
+### What's only tested
+
+The proofs stop at the values that the page is given. All that's drawn or shown is only tested, as
+are the controls, pausing, the clock, the announcements, the dots and saving in the browser.
+
+- Page tests play whole days, and read back the figures, each portrait's picture and the widths in a
+  strip. At a few instants, they compare the canvas with the rules: the fan's hues and shadows, the
+  swaying leaves, the hearts and the flyer.
+- Each hue is the color that its name says, and is the same on the canvas and in the style sheet.
+- The day pauses when the window loses the focus or is hidden. The test's browser takes the focus
+  from a tab that it hides, so hiding isn't tested by itself.
+- Perfect timing earns three stars in every garden, and holding the button all day earns none. Every
+  dot is checked by playing its dive.
+- The fan's shadows can't be drawn from inside a clump, so a test makes sure that no garden has him
+  throw a fan from there.
+
+Nothing checks the sound, the scenery, the fan's faint ghost, the glow and badge of an alarmed
+rival, or the bursts that mark a win or an alarm.
 
 ## The code
 
