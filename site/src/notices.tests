@@ -1,4 +1,4 @@
-import test_tabs { becomes_true, css, open_tab, wait }
+import test_tabs { BrowserTab, becomes_true, css, open_tab, wait }
 import ./helpers { flare, score, start }
 
 with test_tabs
@@ -97,4 +97,24 @@ test "a press on the garden starts the day, as does Space when no button has the
   wait(100ms)
   expect tab.is_enabled("Hold to flare")
     and tab.attribute(css(".energy progress"), "value") == "720"
+}
+
+// Rufus sees three flashes, and the third ends the day as it begins.
+fn alarm_rufus_three_times(tab: BrowserTab) {
+  wait(3600ms)
+  for _ in 0..3 {
+    wait(100ms)
+    flare(tab, 100ms)
+  }
+}
+
+test "a flare that comes just too late doesn't skip the results" {
+  set_time_limit(2m)
+  tab = start(garden: "The Neighbor")
+  alarm_rufus_three_times(tab)
+  tab.key_down("space")
+  wait(2s)
+  tab.key_repeat("space")
+  tab.key_up("space")
+  expect tab.is_visible("Chased out of the garden")
 }
