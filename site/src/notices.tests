@@ -118,3 +118,35 @@ test "a flare that comes just too late doesn't skip the results" {
   tab.key_up("space")
   expect tab.is_visible("Chased out of the garden")
 }
+
+test "whenever a key goes down before the results, it does nothing but flare" {
+  set_time_limit(3m)
+  (key, focus) = each(("space", "Hold to flare"), ("space", "Mute"), ("enter", "Hold to flare"))
+  tab = start(garden: "The Neighbor")
+
+  // This window is short enough to scroll.
+  tab.resize(500, 700)
+  tab.focus(focus)
+  top = tab.bounding_box(css("#garden")).y
+  alarm_rufus_three_times(tab)
+
+  // The results come after a second and a half. The key is tapped until then, and then held.
+  for _ in 0..4 {
+    tab.press(key)
+    wait(300ms)
+    expect tab.bounding_box(css("#garden")).y == top and tab.is_visible("Mute")
+  }
+
+  tab.key_down(key)
+  for _ in 0..4 {
+    wait(200ms)
+    tab.key_repeat(key)
+  }
+
+  tab.key_up(key)
+  expect tab.is_visible("Chased out of the garden")
+
+  // A new press is meant for the results.
+  tab.press(key)
+  expect tab.is_enabled("Hold to flare")
+}
