@@ -7,8 +7,8 @@ import ./notices { Notice }
 import ./play
 import ./top_bar { TopBar }
 
-// Keys that went down to flare. A day usually ends with one still held, and its repeats and its
-// release mustn't press the button that gets the focus next.
+// Keys that went down to flare. A day usually ends with one still held, and its release mustn't
+// press the button that gets the focus next.
 var flaring_keys = Set<Text>()
 
 view Page() {
@@ -29,14 +29,15 @@ view Page() {
 }
 
 fn press_key(event: KeyEvent) {
+  // The focus moves by itself, so a repeat could press a button that the player hasn't yet seen.
   if event.repeat {
-    if @flaring_keys.has(event.key) { event.prevent_default() }
+    if event.key is " " | "Enter" { event.prevent_default() }
     return
   }
 
   @flaring_keys.swap_remove(event.key)
   match (event.key, play.phase) {
-    (" ", :playing) => hold_key(event)
+    (" ", :playing | :lingering) => hold_key(event)
     ("Enter", :playing) if document.active_element?.id == "flare" => hold_key(event)
     (" ", :demonstration) if document.active_element?.tag_name != "BUTTON" => hold_key(event)
     ("Escape", :playing) => play.pause()

@@ -146,7 +146,9 @@ test "whenever a key goes down before the results, it does nothing but flare" {
   tab.key_up(key)
   expect tab.is_visible("Chased out of the garden")
 
-  // A new press is meant for the results.
-  tab.press(key)
+  // A new press is meant for the results, even if it's a long one.
+  tab.key_down(key)
+  tab.key_repeat(key)
+  tab.key_up(key)
   expect tab.is_enabled("Hold to flare")
 }
