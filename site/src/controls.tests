@@ -1,4 +1,4 @@
-import test_tabs { BrowserTab, css, wait }
+import test_tabs { BrowserTab, css, role, wait }
 import ./helpers { flare, start }
 
 with test_tabs
@@ -110,4 +110,13 @@ test "Escape pauses and resumes, and starting over refills his energy" {
   tab.press("escape")
   tab.click("Start over")
   expect not is_flaring(tab) and tab.texts(css(".energy")) == ["Energy 100%"]
+}
+
+test "Escape pauses while the tooltip that says so is showing" {
+  tab = start()
+  tab.hover("Pause")
+  wait(600ms)
+  expect tab.texts(role(:tooltip)) == ["Pause Esc"]
+  tab.press("escape")
+  expect tab.is_visible("Paused")
 }
