@@ -120,3 +120,29 @@ test "Escape pauses while the tooltip that says so is showing" {
   tab.press("escape")
   expect tab.is_visible("Paused")
 }
+
+test "one press of Escape pauses or resumes, wherever the pointer or the focus has been resting" {
+  set_time_limit(2m)
+  tab = start()
+  buttons = ["The Neighbor, 0 stars", "Pause", "Mute", "How to play", "Hold to flare"]
+  for target in buttons[..] + [css("#portrait-Fern .forecast"), css("#garden")] {
+    tab.hover(target)
+    expect_escape_to_pause_and_resume(tab)
+  }
+
+  for target in buttons {
+    tab.press_in(target, "shift")
+    expect_escape_to_pause_and_resume(tab)
+  }
+}
+
+// Each press is a long one, and comes late enough for a tooltip to have appeared.
+fn expect_escape_to_pause_and_resume(tab: BrowserTab) {
+  wait(400ms)
+  for is_paused in [true, false] {
+    tab.key_down("escape")
+    tab.key_repeat("escape")
+    tab.key_up("escape")
+    expect tab.is_visible("Paused") == is_paused
+  }
+}
