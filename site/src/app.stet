@@ -28,6 +28,19 @@ view Page() {
   </main>
 }
 
+// A tooltip keeps Escape from the page's own handler, and the day mustn't run on meanwhile.
+task pause_on_escape {
+  run while play.phase == :playing
+
+  window.on_keydown(
+    event => if event.key == "Escape" and not event.repeat {
+      event.stop_propagation()
+      play.pause()
+    },
+    capture: true,
+  )
+}
+
 fn press_key(event: KeyEvent) {
   // The focus moves by itself, so a repeat could press a button that the player hasn't yet seen.
   if event.repeat {
@@ -40,7 +53,6 @@ fn press_key(event: KeyEvent) {
     (" ", :playing | :lingering) => hold_key(event)
     ("Enter", :playing) if document.active_element?.id == "flare" => hold_key(event)
     (" ", :demonstration) if document.active_element?.tag_name != "BUTTON" => hold_key(event)
-    ("Escape", :playing) => play.pause()
     ("Escape", :paused) => play.resume()
     else => {}
   }

@@ -118,7 +118,7 @@ test "Escape pauses while the tooltip that says so is showing" {
   wait(600ms)
   expect tab.texts(role(:tooltip)) == ["Pause Esc"]
   tab.press("escape")
-  expect tab.is_visible("Paused")
+  expect tab.is_visible("Paused") and tab.count(role(:tooltip)) == 0
 }
 
 test "one press of Escape pauses or resumes, wherever the pointer or the focus has been resting" {
