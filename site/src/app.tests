@@ -1,4 +1,4 @@
-import test_tabs { TestColor, css, wait }
+import test_tabs { TestColor, css, open_tab, wait }
 import ./helpers { color_in_garden, color_in_portrait, flare, gold, green, orange, start }
 
 with test_tabs
@@ -56,4 +56,14 @@ test "once she's won, her heart leaves the fan, her badge lights up and her port
   expect tab.attribute(css(".daylight progress"), "value") == "7776"
   expect color_in_garden(tab, 129, 252) != orange
   expect color_in_garden(tab, 72, 178) == TestColor { r: 255, g: 255, b: 255, a: 255 }
+}
+
+test "a phone that's held sideways shows the top of the garden when the day starts" {
+  tab = open_tab("/")
+  tab.resize(844, 390)
+  tab.set_frame_rate(10)
+  tab.click("West Wind, 0 stars")
+  tab.click("Start")
+  wait(100ms)
+  expect tab.bounding_box(css("#garden")).y >= 0.0
 }
