@@ -1,4 +1,4 @@
-import test_tabs { TestColor, css, open_tab, wait }
+import test_tabs { BrowserTab, TestColor, css, open_tab, wait }
 import ./helpers { color_in_garden, color_in_portrait, flare, gold, green, orange, start }
 
 with test_tabs
@@ -66,4 +66,46 @@ test "a phone that's held sideways shows the top of the garden when the day star
   tab.click("Start")
   wait(100ms)
   expect tab.bounding_box(css("#garden")).y >= 0.0
+}
+
+fn expect_in_window(tab: BrowserTab, selector: Str, width: Int, height: Int) {
+  for box in tab.bounding_boxes(css(selector)) {
+    expect box.x > -1.0 and box.x + box.width < F64(width + 1)
+    expect box.y > -1.0 and box.y + box.height < F64(height + 1)
+  }
+}
+
+test "in any window, the whole garden and its controls are in view whenever it's played" {
+  set_time_limit(3m)
+  (width, height) = each(
+    (320, 568),
+    (390, 664),
+    (500, 510),
+    (568, 320),
+    (667, 375),
+    (800, 600),
+    (833, 600),
+    (844, 390),
+    (932, 430),
+    (900, 500),
+    (1000, 545),
+    (1280, 560),
+  )
+
+  tab = open_tab("/")
+  tab.resize(width, height)
+  tab.set_frame_rate(4)
+  tab.click("West Wind, 0 stars")
+  wait(250ms)
+  expect_in_window(tab, "#garden, .welcome button", width, height)
+  for button in ["Start", "Resume", "Start over"] {
+    tab.click(button)
+    wait(250ms)
+    expect_in_window(tab, "#garden, #flare, .gauge", width, height)
+    expect not tab.overflows_horizontally(css("html, .gauge, .facts"))
+
+    // The player pauses, and scrolls down to the last portrait.
+    tab.press("escape")
+    tab.hover(css("#portrait-Nettle"))
+  }
 }
