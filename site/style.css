@@ -11,13 +11,16 @@
   --mist: #a3bcbd;
 }
 
-/* The garden is as large as will leave room for the bars above and below it. */
+/* The garden is as large as will leave room for the bars above and below it. In a short window the
+   top bar scrolls away, but the garden and its controls always fit together. */
 .game {
+  --with-both-bars: calc((100dvh - 9.5rem) * 1000 / 660);
+  --with-controls: calc((100dvh - 5.5rem) * 1000 / 660);
   display: grid;
   grid-template:
     "top top" auto
     "stage portraits" auto
-    "controls portraits" 1fr / minmax(0, max(30rem, (100dvh - 9.5rem) * 1000 / 660)) 18.5rem;
+    "controls portraits" 1fr / minmax(0, clamp(var(--with-both-bars), 30rem, var(--with-controls))) 18.5rem;
   gap: 0.75rem 1rem;
   justify-content: center;
   min-height: 100dvh;
@@ -101,9 +104,9 @@ nav span svg { width: 0.65rem; height: 0.65rem; }
   grid-area: controls;
   align-self: start;
   display: grid;
-  grid-template-columns: 1fr minmax(0, 20rem) 1fr;
+  grid-template-columns: minmax(6rem, 1fr) minmax(0, 20rem) minmax(6rem, 1fr);
   align-items: center;
-  gap: 0.75rem 2rem;
+  gap: 0.75rem 3%;
 }
 
 .gauge { gap: 0.35rem; color: var(--mist); font-variant-numeric: tabular-nums; }
@@ -257,7 +260,7 @@ progress::-moz-progress-bar { background: var(--fill); }
   text-align: left;
 }
 
-.welcome button { width: min(16rem, 24vw); height: 3.75rem; font-size: 1.15rem; }
+.welcome button { align-self: start; width: min(16rem, 24vw); height: 3.75rem; font-size: 1.15rem; }
 .welcome h2 { font-size: 1.4rem; }
 .welcome p, .total { color: var(--mist); }
 .total b { color: var(--cream); font-size: 2.5rem; line-height: 1; }
@@ -305,7 +308,7 @@ progress::-moz-progress-bar { background: var(--fill); }
   #flare { grid-area: 2 / 1 / 3 / 3; }
   #flare kbd { display: none; }
   .gallery ul { grid-template-columns: repeat(auto-fill, minmax(10.5rem, 1fr)); }
-  .stage { justify-self: center; width: min(100%, 95dvh * 1000 / 660); }
+  .stage { justify-self: center; width: min(100%, (100dvh - 8rem) * 1000 / 660); }
   .welcome h2 { font-size: 1.1rem; }
   .portrait { gap: 0.25rem; padding-right: 0.4rem; }
   .portrait canvas { width: 29%; }

@@ -6,6 +6,14 @@ import ./plane { height, width }
 import ./play
 
 pub view GardenView() {
+  // The page may have been scrolled to the portraits, or to a button that took the focus.
+  task stay_in_view {
+    run while play.phase is :demonstration | :playing
+    restart on play.phase, play.garden_index
+
+    Window.scroll_into_view("garden")
+  }
+
   <canvas
     id="garden"
     width={width}
