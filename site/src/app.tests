@@ -1,5 +1,5 @@
 import test_tabs { BrowserTab, TestColor, css, open_tab, wait }
-import ./helpers { color_in_garden, color_in_portrait, flare, gold, green, orange, start }
+import ./helpers { card, color_in_garden, color_in_portrait, flare, gold, green, orange, start }
 
 with test_tabs
 
@@ -108,4 +108,20 @@ test "in any window, the whole garden and its controls are in view whenever it's
     tab.press("escape")
     tab.hover(css("#portrait-Nettle"))
   }
+}
+
+// A screen reader speaks only what has changed.
+test "a second alarm is announced, though it's just like the first" {
+  set_time_limit(2m)
+  tab = start(garden: "The Neighbor")
+
+  // Rufus gets orange from beat 3344 to 3512.
+  wait(3500ms)
+  flare(tab, 100ms)
+  first = tab.texts(css("#news"))
+  expect first == ["Rufus saw orange and raised the alarm, for -100 points."]
+  wait(100ms)
+  flare(tab, 100ms)
+  expect card(tab, "Rufus") == "Rufus -200 Rival 2 alarms Saw orange"
+  expect tab.texts(css("#news")) != first
 }
