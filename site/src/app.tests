@@ -1,5 +1,8 @@
 import test_tabs { BrowserTab, TestColor, css, open_tab, wait }
+import ./day { Day }
+import ./gardens { gardens }
 import ./helpers { card, color_in_garden, color_in_portrait, flare, gold, green, orange, start }
+import ./news
 
 with test_tabs
 
@@ -124,4 +127,33 @@ test "a second alarm is announced, though it's just like the first" {
   flare(tab, 100ms)
   expect card(tab, "Rufus") == "Rufus -200 Rival 2 alarms Saw orange"
   expect tab.texts(css("#news")) != first
+}
+
+test "every win and alarm of a day is announced once, in order, and a new day starts afresh" {
+  set_time_limit(3m)
+
+  // Each flash is the frames to wait and then to flare. A frame is 24 ticks.
+  (index, flashes, count) = each(
+    (0, [(75, 4), (6, 2), (1, 2), (70, 1)][..], 2),
+    (1, [(35, 1), (1, 1), (1, 1)][..], 3),
+    (1, [(35, 1), (6, 4)][..], 2),
+  )
+
+  tab = start(garden: gardens[index].name)
+  var day = Day(gardens[index])
+  var expected = List<Text>()
+  for (folded, flaring) in flashes {
+    wait(100ms * folded)
+    flare(tab, 100ms * flaring)
+    for tick in 0..24 * (folded + flaring) {
+      expected.append(news.tick(edit day, tick >= 24 * folded).map(item => item.sentence()))
+    }
+
+    expect tab.texts(css("#news")).join("") == expected.join(" ")
+  }
+
+  expect expected.size == count
+  tab.click("{gardens[index].name}, 0 stars")
+  tab.click("Start")
+  expect tab.texts(css("#news")).join("") == ""
 }
