@@ -21,9 +21,10 @@ view Page() {
     if play.phase != :demonstration { <Controls/> }
     <Notice/>
     <Gallery/>
-    <p id="news" class="sr-only" role="status">
-      {play.latest_news.map(item => item.sentence()).join(" ")}
-    </p>
+    // A screen reader speaks each line as it's added, even one that's the same as the last.
+    <div id="news" class="sr-only" role="log">
+      for i, item in play.todays_news key i { <p>{item.sentence()}</p> }
+    </div>
     <Tooltips/>
   </main>
 }

@@ -37,7 +37,7 @@ test "the portraits and the score follow each flash" {
   expect throat_seen_by(tab, "Fern") == green
   expect tab.texts(css(".wish.sight-green")) == ["Loves green"]
   expect tab.count(css("#portrait-Goldie .now:nth-child(2)")) == 1
-  expect tab.texts(css("#news")) == ["Fern saw green and is won, for 176 points."]
+  expect tab.texts(css("#news p:last-child")) == ["Fern saw green and is won, for 176 points."]
 }
 
 test "each admirer's dots mark her good dives" {

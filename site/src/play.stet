@@ -22,7 +22,7 @@ pub var garden_index = 0
 pub live garden = gardens[@garden_index]
 pub var today = coach.before_first_flash(gardens[0])
 pub var effects = Effects()
-pub var latest_news: List<News> = []
+pub var todays_news: List<News> = []
 var holds = Set<Hold>()
 
 // A press that's over before the next tick still counts for that tick.
@@ -45,7 +45,7 @@ pub fn start() {
 fn begin(take fresh_day: Day) {
   @today = fresh_day
   @effects = Effects()
-  @latest_news = []
+  @todays_news = []
 }
 
 pub fn pause() {
@@ -103,7 +103,7 @@ fn tick() {
   happened = news.tick(edit @today, @has_fresh_press or not @holds.is_empty())
   for item in happened { @effects.add_burst(item) }
   sound.accompany(@today, happened)
-  if not happened.is_empty() { @latest_news = happened }
+  @todays_news.extend(happened)
   @has_fresh_press = false
   if @today.ending() is not none { finish() }
 }
