@@ -88,6 +88,11 @@ pub fn Day.fine_score(self) -> Int {
 
 // Winning everyone earns a star. Then there's one more for no alarms, and one for a fine score.
 pub fn Day.goals(self) -> List<Bool> {
+  spec is_won = @ending() == :courted
+  spec is_unseen = every portrait in @portraits { portrait.alarms.is_empty() }
+  spec admirers = @portraits.count(portrait => portrait.role != :rival)
+  claim result == [is_won, is_won and is_unseen, is_won and @score() >= 170 * admirers]
+
   has_won = @ending() == :courted
   [has_won, has_won and @alarm_count() == 0, has_won and @score() >= @fine_score()]
 }
