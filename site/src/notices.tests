@@ -152,3 +152,13 @@ test "whenever a key goes down before the results, it does nothing but flare" {
   tab.key_up(key)
   expect tab.is_enabled("Hold to flare")
 }
+
+test "the demonstration shows its last win in the score" {
+  set_time_limit(3m)
+  tab = open_tab("/")
+  tab.resize(500, 1000)
+  tab.set_frame_rate(10)
+  expect becomes_true(30s, () => score(tab) == "400")
+  expect becomes_true(30s, () => score(tab) != "400")
+  expect score(tab) == "600"
+}
