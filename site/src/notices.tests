@@ -1,4 +1,5 @@
 import test_tabs { BrowserTab, becomes_true, css, open_tab, wait }
+import ./gardens { gardens }
 import ./helpers { flare, score, start }
 
 with test_tabs
@@ -161,4 +162,19 @@ test "the demonstration shows its last win in the score" {
   expect becomes_true(30s, () => score(tab) == "400")
   expect becomes_true(30s, () => score(tab) != "400")
   expect score(tab) == "600"
+}
+
+test "every demonstration keeps all its wins on the portraits until the last burst has faded" {
+  set_time_limit(5m)
+  garden = gardens[each(0..gardens.size)]
+  admirers = garden.watchers.count(watcher => watcher.role != :rival)
+  tab = open_tab("/")
+  tab.resize(500, 1000)
+  tab.set_frame_rate(10)
+  tab.click("{garden.name}, 0 stars")
+  expect becomes_true(60s, () => tab.count(css(".portrait.won")) == admirers)
+  wait(1300ms)
+  expect tab.count(css(".portrait.won")) == admirers and score(tab) == "{200 * admirers}"
+  expect becomes_true(1s, () => tab.count(css(".portrait.won")) < admirers)
+  expect tab.is_visible("Demonstration")
 }
