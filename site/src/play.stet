@@ -11,7 +11,10 @@ import ./sound
 // A stalled frame slows the game down, so that it can't skip past an opening.
 const longest_frame_ms = 100.0
 
-// The coach plays the demonstration. The last flash lingers for a moment before the results come.
+// A day's last flash stays for this long, before the results or the next demonstration.
+const lingering_time = 1500ms
+
+// The coach plays the demonstration.
 pub type Phase = demonstration | playing | paused | lingering | over
 
 // Whatever is holding the button down. He flares until all of them have let go.
@@ -95,8 +98,15 @@ task keep_time {
 task linger {
   run while @phase == :lingering
 
-  await sleep(1500ms)
+  await sleep(lingering_time)
   @phase = :over
+}
+
+task repeat_demonstration {
+  run while @phase == :demonstration and @today.ending() is not none
+
+  await sleep(lingering_time)
+  begin(Day(@garden))
 }
 
 fn tick() {
@@ -119,5 +129,4 @@ fn finish() {
 fn demonstrate() {
   is_held = coach.should_flare(@today)
   for item in news.tick(edit @today, is_held) { @effects.add_burst(item) }
-  if @today.ending() is not none { @today = Day(@garden) }
 }
