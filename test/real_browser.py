@@ -1,0 +1,114 @@
+#!/usr/bin/env python3
+"""Plays the built page in Chromium, on the browser's own frames, which a page test replaces."""
+import functools, http.server, json, os, shutil, signal, subprocess, tempfile, threading, time
+
+# This runs before the page does. Its frame loop is therefore the first, and sees what the frame
+# before it left on the screen. Where the sun is painted tells the beat that the canvas shows.
+SPY = """
+let sunX = 0;
+const arc = CanvasRenderingContext2D.prototype.arc;
+CanvasRenderingContext2D.prototype.arc = function (x, y, radius) {
+  if (this.canvas.id == "garden" && radius == 26) sunX = x;
+  return arc.apply(this, arguments);
+};
+
+window.beatsBehind = [];
+(function watch() {
+  const gauge = document.querySelector(".daylight progress");
+  if (gauge) beatsBehind.push(Math.round(gauge.value - (sunX - 60) / 880 * gauge.max));
+  requestAnimationFrame(watch);
+})();
+"""
+
+
+class Browser:
+    """Speaks the DevTools protocol, which Chromium reads from file 3 and writes to file 4."""
+
+    def __init__(self, profile):
+        program = os.environ.get("CHROME_PATH") or shutil.which("chromium")
+        flags = ["--headless", "--remote-debugging-pipe", f"--user-data-dir={profile}"]
+        if os.environ.get("STET_NO_BROWSER_SANDBOX"):
+            flags.append("--no-sandbox")
+        self.process = subprocess.Popen(
+            ["sh", "-c", 'exec "$@" 3<&0 4>&1 </dev/null >/dev/null 2>&1', "sh", program, *flags],
+            stdin=subprocess.PIPE, stdout=subprocess.PIPE, bufsize=0)
+        self.calls, self.unread, self.session = 0, b"", {}
+
+    def call(self, method, **params):
+        self.calls += 1
+        request = {"id": self.calls, "method": method, "params": params, **self.session}
+        self.process.stdin.write(json.dumps(request).encode() + b"\0")
+        while True:
+            while b"\0" not in self.unread:
+                chunk = self.process.stdout.read(65536)
+                assert chunk, "Chromium has quit"
+                self.unread += chunk
+            message, self.unread = self.unread.split(b"\0", 1)
+            reply = json.loads(message)
+            if reply.get("id") == self.calls:
+                return reply["result"]
+
+    def open(self, address):
+        target = self.call("Target.createTarget", url="about:blank")["targetId"]
+        self.session = self.call("Target.attachToTarget", targetId=target, flatten=True)
+        self.call("Page.enable")
+        self.call("Page.addScriptToEvaluateOnNewDocument", source=SPY)
+        self.call("Page.navigate", url=address)
+
+    def value(self, script):
+        return self.call("Runtime.evaluate", expression=script, returnByValue=True)["result"].get("value")
+
+    def wait_for(self, script):
+        while not self.value(script):
+            time.sleep(0.02)
+
+    def click(self, label):
+        self.wait_for(f"""(button => (button?.click(), !!button))([...document.querySelectorAll("button")]
+            .find(button => (button.ariaLabel ?? button.textContent) == "{label}"))""")
+
+    def close(self):
+        # Chromium quits when its pipe closes.
+        self.process.stdin.close()
+        try:
+            self.process.wait(10)
+        except subprocess.TimeoutExpired:
+            self.process.kill()
+
+
+def check_that_the_canvas_keeps_up(browser):
+    for buttons in [["Start"], ["Pause", "Resume"], ["Pause", "Start over"]]:
+        for label in buttons:
+            browser.click(label)
+            browser.value("beatsBehind.length = 0")
+            browser.wait_for("beatsBehind.length >= 12")
+
+        # The first frame or two may be from before the click.
+        behind = browser.value("beatsBehind.slice(2)")
+        assert set(behind) == {0}, f"after {buttons}, the canvas was behind by {behind} beats"
+
+
+class QuietFiles(http.server.SimpleHTTPRequestHandler):
+    def log_message(self, *_):
+        pass
+
+
+def give_up(*_):
+    raise TimeoutError("the page never did what was awaited")
+
+
+def main():
+    signal.signal(signal.SIGALRM, give_up)
+    signal.alarm(180)
+    files = functools.partial(QuietFiles, directory=os.environ["SITE"])
+    server = http.server.ThreadingHTTPServer(("127.0.0.1", 0), files)
+    threading.Thread(target=server.serve_forever, daemon=True).start()
+    with tempfile.TemporaryDirectory(ignore_cleanup_errors=True) as profile:
+        browser = Browser(profile)
+        try:
+            browser.open(f"http://127.0.0.1:{server.server_port}/")
+            check_that_the_canvas_keeps_up(browser)
+        finally:
+            browser.close()
+
+
+main()
