@@ -7,6 +7,9 @@ import ./notices { Notice }
 import ./play
 import ./top_bar { TopBar }
 
+// Two loops would be woken in either order, and the picture could then trail the rules by a frame.
+claim never uses Window.next_frame except [garden_view.animate]
+
 // Keys that went down to flare. A day usually ends with one still held, and its release mustn't
 // press the button that gets the focus next.
 var flaring_keys = Set<Text>()

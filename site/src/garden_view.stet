@@ -29,7 +29,7 @@ pub view GardenView() {
   ></canvas>
 }
 
-fn animate(canvas: HTMLCanvasElement) {
+pub fn animate(canvas: HTMLCanvasElement) {
   backdrop = document.create_element("canvas")
   pen = canvas.get_context("2d") else return
   backdrop_pen = backdrop.get_context("2d") else return

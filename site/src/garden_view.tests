@@ -123,3 +123,13 @@ test "an admirer's heart leaves the fan while leaves hide her" {
   heart = scene.bird.position + Vector.polar(to_radians((band.from + band.to) / 2), distance)
   expect (color_at(tab, heart) == green) == has_heart
 }
+
+test "the canvas shows the latest tick while the day runs, so a pause doesn't move him" {
+  tab = start(garden: "West Wind")
+  wait(3600ms)
+  throat = gardens[4].scene_at(3456).bird.position
+  ring = List.filled_by(12, i => throat + Vector.polar(to_radians(30 * i * degree), 12.0))
+  running = ring.map(point => color_at(tab, point))
+  _ = freeze(tab, 3456)
+  expect ring.map(point => color_at(tab, point)) == running
+}
