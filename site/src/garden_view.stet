@@ -29,11 +29,13 @@ pub view GardenView() {
   ></canvas>
 }
 
+// Each frame plays its ticks, and then paints where they've left the day.
 pub fn animate(canvas: HTMLCanvasElement) {
   backdrop = document.create_element("canvas")
   pen = canvas.get_context("2d") else return
   backdrop_pen = backdrop.get_context("2d") else return
   var painted: (Text, Int) = ("", 0)
+  var last_frame: F64? = none
   loop {
     wanted = (play.today.garden.name, sharp_width())
     if wanted != painted {
@@ -47,7 +49,9 @@ pub fn animate(canvas: HTMLCanvasElement) {
     }
 
     stage.paint(pen, backdrop, play.today, play.effects)
-    _ = await Window.next_frame()
+    now = await Window.next_frame()
+    play.advance(now - (last_frame else now))
+    last_frame = now
   }
 }
 

@@ -27,6 +27,7 @@ pub var today = coach.before_first_flash(gardens[0])
 pub var effects = Effects()
 pub var todays_news: List<News> = []
 var holds = Set<Hold>()
+var owed_ticks = 0.0
 
 // A press that's over before the next tick still counts for that tick.
 var has_fresh_press = false
@@ -77,21 +78,15 @@ task pause_when_away {
   }
 }
 
-task keep_time {
-  run while @phase is not :paused | :over
-
-  var last_frame = await Window.next_frame()
-  var owed_ticks = 0.0
-  loop {
-    now = await Window.next_frame()
-    elapsed_ms = min(now - last_frame, longest_frame_ms)
-    @effects.advance(elapsed_ms / 1000.0, @today.is_flaring)
-    owed_ticks += elapsed_ms * F64(ticks_per_second) / 1000.0
-    last_frame = now
-    while owed_ticks >= 1.0 {
-      owed_ticks -= 1.0
-      if @phase == :playing { tick() } else if @phase == :demonstration { demonstrate() }
-    }
+// Plays the ticks that have come due in one frame.
+pub fn advance(frame_ms: F64) {
+  if @phase is :paused | :over { return }
+  elapsed_ms = min(frame_ms, longest_frame_ms)
+  @effects.advance(elapsed_ms / 1000.0, @today.is_flaring)
+  @owed_ticks += elapsed_ms * F64(ticks_per_second) / 1000.0
+  while @owed_ticks >= 1.0 {
+    @owed_ticks -= 1.0
+    if @phase == :playing { tick() } else if @phase == :demonstration { demonstrate() }
   }
 }
 
