@@ -36,19 +36,22 @@ fn sunbeam(pen: Pen, sun: Vector, throat: Vector, opacity: F64) {
 
 // Keeps the pen out of the space behind a clump.
 fn mask_shadow(pen: Pen, throat: Vector, clump: Clump) {
+  pen.begin_path()
+  for corner in shadow_of(clump, throat) { pen.line_to(corner.x, corner.y) }
+  pen.close_path()
+  pen.rect(0, 0, width, height)
+  pen.clip(fill_rule: :evenodd)
+}
+
+// The corners of the space that a clump hides from his throat.
+fn shadow_of(clump: Clump, throat: Vector) -> List<Vector> {
   offset = clump.center.vector() - throat
   spread = min(F64(clump.radius) / offset.length(), 1.0).asin()
   near = offset.length() * spread.cos()
   far = 10.0 * reach
-  pen.begin_path()
-  for (side, distance) in [(-spread, near), (-spread, far), (spread, far), (spread, near)] {
-    corner = throat + Vector.polar(offset.radians() + side, distance)
-    pen.line_to(corner.x, corner.y)
-  }
-
-  pen.close_path()
-  pen.rect(0, 0, width, height)
-  pen.clip(fill_rule: :evenodd)
+  [(-spread, near), (-spread, far), (spread, far), (spread, near)].map(
+    ((side, distance)) => throat + Vector.polar(offset.radians() + side, distance)
+  )
 }
 
 fn wedge(pen: Pen, throat: Vector, band: Band, opacity: F64) {
