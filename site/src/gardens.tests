@@ -1,6 +1,5 @@
 import ./coach
 import ./day { Day }
-import ./spectrum
 
 test "perfect timing earns three stars in every garden" {
   var day = Day(gardens[each(0..gardens.size)])
@@ -39,17 +38,4 @@ test "an alarm loses the second star, and its cost can lose the third" {
   }
 
   expect day.alarm_count() == 1 and day.goals() == goals
-}
-
-// The fan's shadows are cut from the edges of each clump, so they can't be drawn from inside one.
-// He does brush through leaves in West Wind, but with the sun behind him.
-test "he's clear of the leaves whenever he could throw a fan" {
-  garden = gardens[each(0..gardens.size)]
-  for beat in 0..=garden.sunset() {
-    scene = garden.scene_at(beat)
-    is_in_leaves = scene.clumps.any(
-      clump => (clump.center.vector() - scene.bird.position).length() < F64(clump.radius + 2)
-    )
-    expect not is_in_leaves or spectrum.bands(scene.lighting()).is_empty()
-  }
 }

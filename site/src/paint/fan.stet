@@ -45,11 +45,18 @@ fn mask_shadow(pen: Pen, throat: Vector, clump: Clump) {
 
 // The corners of the space that a clump hides from his throat.
 fn shadow_of(clump: Clump, throat: Vector) -> List<Vector> {
+  // From inside, it hides everything.
+  if clump.blocks(throat.spot(), throat.spot()) {
+    return [(-1.0, -1.0), (1.0, -1.0), (1.0, 1.0), (-1.0, 1.0)].map(
+      ((x, y)) => throat + Vector(x, y) * reach
+    )
+  }
+
   offset = clump.center.vector() - throat
   spread = min(F64(clump.radius) / offset.length(), 1.0).asin()
   near = offset.length() * spread.cos()
   far = 10.0 * reach
-  [(-spread, near), (-spread, far), (spread, far), (spread, near)].map(
+  [(-spread, near), (-spread, far), (0.0, far), (spread, far), (spread, near)].map(
     ((side, distance)) => throat + Vector.polar(offset.radians() + side, distance)
   )
 }

@@ -13,9 +13,9 @@ fn is_inside(corners: [Vector], spot: Spot) -> Bool {
   crossings % 2 == 1
 }
 
-test "no fan gets out of a clump that he's flying through" {
+test "no fan gets out of a clump that he's flying through, or just touching" {
   clump = Clump { center: Spot(500, 300), radius: 38 }
-  expect is_inside(shadow_of(clump, Vector(490.0, 300.0)), Spot(900, 300))
+  expect is_inside(shadow_of(clump, Vector(each(490.0, 462.0), 300.0)), Spot(900, 300))
 }
 
 type Offset = Int where -90 <= it <= 90
