@@ -1,5 +1,5 @@
 // What the player sees on the canvas has to be what the rules go by.
-import test_tabs { BrowserTab, TestColor, css, wait }
+import test_tabs { BrowserTab, TestColor, css, open_tab, wait }
 import ./angles { degree, to_radians }
 import ./gardens { gardens }
 import ./helpers { blue, color_in_garden, gold, green, is_leafy, orange, red, start, violet }
@@ -132,4 +132,17 @@ test "the canvas shows the latest tick while the day runs, so a pause doesn't mo
   running = ring.map(point => color_at(tab, point))
   _ = freeze(tab, 3456)
   expect ring.map(point => color_at(tab, point)) == running
+}
+
+test "the garden has a pixel for each of the screen's, up to 2,000 across" {
+  set_time_limit(2m)
+  (across, down, ratio) =
+    each((1920, 1080, 1.0), (2560, 1400, 1.0), (1440, 800, 1.25), (390, 664, 3.0))
+  tab = open_tab("/")
+  tab.set_frame_rate(10)
+  tab.resize(across, down, pixel_ratio: ratio)
+  wait(200ms)
+  needed = min(2000.0, tab.bounding_box(css("#garden")).width * ratio)
+  pixels = tab.attribute(css("#garden"), "width")?.to_float() else panic("it has no width")
+  expect needed - 1.0 <= pixels <= needed + 50.0
 }
