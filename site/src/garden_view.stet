@@ -37,7 +37,7 @@ pub fn animate(canvas: HTMLCanvasElement) {
   var painted: (Text, Int) = ("", 0)
   var last_frame: F64? = none
   loop {
-    wanted = (play.today.garden.name, sharp_width())
+    wanted = (play.today.garden.name, sharp_width(canvas))
     if wanted != painted {
       for layer in [canvas, backdrop] {
         layer.width = wanted.1
@@ -56,7 +56,7 @@ pub fn animate(canvas: HTMLCanvasElement) {
 }
 
 // Enough pixels for the screen, in steps that keep the height whole.
-fn sharp_width() -> Int {
-  pixels = F64(min(Window.size().0, width)) * window.device_pixel_ratio
+fn sharp_width(canvas: HTMLCanvasElement) -> Int {
+  pixels = F64(canvas.client_width) * window.device_pixel_ratio
   pixels.to_int_clamped(width / 2, 2 * width).ceil_div(50) * 50
 }
