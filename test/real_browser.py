@@ -1,5 +1,5 @@
 #!/usr/bin/env python3
-"""Plays the built page in Chromium, on the browser's own frames, which a page test replaces."""
+"""Plays the built page in Chromium, for what a page test can't show: real frames, and sound."""
 import functools, http.server, json, os, shutil, signal, subprocess, tempfile, threading, time
 
 # This runs before the page does. Its frame loop is therefore the first, and sees what the frame
@@ -18,6 +18,13 @@ window.beatsBehind = [];
   if (gauge) beatsBehind.push(Math.round(gauge.value - (sunX - 60) / 880 * gauge.max));
   requestAnimationFrame(watch);
 })();
+
+window.tones = 0;
+const start = OscillatorNode.prototype.start;
+OscillatorNode.prototype.start = function () {
+  tones += 1;
+  return start.apply(this, arguments);
+};
 """
 
 
@@ -87,6 +94,22 @@ def check_that_the_canvas_keeps_up(browser):
         assert set(behind) == {0}, f"after {buttons}, the canvas was behind by {behind} beats"
 
 
+def count_tones_in_a_flash(browser):
+    energy = 'document.querySelector(".energy progress").value'
+    before = browser.value(f"tones = 0, {energy}")
+    browser.call("Input.dispatchKeyEvent", type="keyDown", key=" ")
+    browser.wait_for(f"{energy} <= {before - 60}")
+    browser.call("Input.dispatchKeyEvent", type="keyUp", key=" ")
+    return browser.value("tones")
+
+
+def check_that_a_flash_hums_unless_muted(browser):
+    assert browser.value("tones") == 0, "there was sound before the player had flared"
+    assert count_tones_in_a_flash(browser) > 0, "a flash was silent"
+    browser.click("Mute")
+    assert count_tones_in_a_flash(browser) == 0, "a muted flash made a sound"
+
+
 class QuietFiles(http.server.SimpleHTTPRequestHandler):
     def log_message(self, *_):
         pass
@@ -107,6 +130,7 @@ def main():
         try:
             browser.open(f"http://127.0.0.1:{server.server_port}/")
             check_that_the_canvas_keeps_up(browser)
+            check_that_a_flash_hums_unless_muted(browser)
         finally:
             browser.close()
 

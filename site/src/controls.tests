@@ -146,3 +146,11 @@ fn expect_escape_to_pause_and_resume(tab: BrowserTab) {
     expect tab.is_visible("Paused") == is_paused
   }
 }
+
+// Hiding the test's tab takes its focus too, so this sends the one event by itself.
+test "being hidden pauses the day, though the page keeps the focus" {
+  tab = start()
+  tab.fire_event(css("main"), "visibilitychange")
+  wait(1s)
+  expect tab.is_visible("Paused") and beat(tab) == 0
+}

@@ -2,7 +2,7 @@
 import test_tabs { BrowserTab, TestColor, css, open_tab, wait }
 import ./angles { degree, to_radians }
 import ./gardens { gardens }
-import ./helpers { blue, color_in_garden, gold, green, is_leafy, orange, red, start, violet }
+import ./helpers { blue, color_in_garden, flare, gold, green, is_leafy, orange, red, start, violet }
 import ./optics { Hue }
 import ./plane { Vector }
 import ./scene { Scene }
@@ -145,4 +145,65 @@ test "the garden has a pixel for each of the screen's, up to 2,000 across" {
   needed = min(2000.0, tab.bounding_box(css("#garden")).width * ratio)
   pixels = tab.attribute(css("#garden"), "width")?.to_float() else panic("it has no width")
   expect needed - 1.0 <= pixels <= needed + 50.0
+}
+
+test "the ghost tints the garden with the hues that a flash would throw" {
+  set_time_limit(2m)
+  scene = gardens[4].scene_at(6240)
+  bands = spectrum.bands(scene.lighting())
+  points = bands.map(
+    band => scene.bird.position + Vector.polar(to_radians((band.from + band.to) / 2), 170.0)
+  )
+
+  // The fan is elsewhere a second earlier.
+  tab = start(garden: "West Wind")
+  wait(5500ms)
+  plain = points.map(point => color_at(tab, point))
+  wait(1s)
+  _ = freeze(tab, 6240)
+  expect bands.map(band => band.hue) == [:red, :orange, :gold, :green]
+  for i, hue in [red, orange, gold, green] {
+    tinted = color_at(tab, points[i])
+    for (before, after, pure) in [
+      (plain[i].r, tinted.r, hue.r),
+      (plain[i].g, tinted.g, hue.g),
+      (plain[i].b, tinted.b, hue.b),
+    ] {
+      expect (after - (7 * before + 3 * pure) / 10).abs() <= 5
+    }
+  }
+}
+
+fn is_ring_red(color: TestColor) -> Bool { color.r > 220 and color.g < 100 }
+
+test "an alarmed rival glows and wears a badge, and the rings around him fade" {
+  set_time_limit(2m)
+  badge_red = TestColor { r: 217, g: 52, b: 47, a: 255 }
+  eye = Vector(350.0, 540.0)
+  (badge, halo) = (eye + Vector(-48.0, -22.0), eye + Vector(22.0, 20.0))
+  across_rings = List.filled_by(50, i => eye + Vector(2.0 * F64(i) + 20.0, 0.0))
+  tab = start(garden: "The Neighbor")
+  wait(2s)
+  expect color_at(tab, badge) != badge_red and color_at(tab, halo).r < 90
+  wait(1500ms)
+  flare(tab, 100ms)
+  wait(400ms)
+  expect across_rings.any(point => is_ring_red(color_at(tab, point)))
+  wait(1s)
+  expect not across_rings.any(point => is_ring_red(color_at(tab, point)))
+  expect color_at(tab, badge) == badge_red and color_at(tab, halo).r > 90
+}
+
+test "hearts in her hue burst from an admirer who's won, and then fade" {
+  set_time_limit(2m)
+  tab = start()
+  wait(7500ms)
+  flare(tab, 400ms)
+  wait(300ms)
+
+  // Nothing else is orange below and to the right of Poppy.
+  spots = List.filled_by(64, i => Vector(F64(140 + 6 * (i % 8)), F64(225 + 6 * (i / 8))))
+  expect spots.any(point => hue_of(color_at(tab, point)) == :orange)
+  wait(1s)
+  expect not spots.any(point => hue_of(color_at(tab, point)) == :orange)
 }
