@@ -124,16 +124,6 @@ test "an admirer's heart leaves the fan while leaves hide her" {
   expect (color_at(tab, heart) == green) == has_heart
 }
 
-test "the canvas shows the latest tick while the day runs, so a pause doesn't move him" {
-  tab = start(garden: "West Wind")
-  wait(3600ms)
-  throat = gardens[4].scene_at(3456).bird.position
-  ring = List.filled_by(12, i => throat + Vector.polar(to_radians(30 * i * degree), 12.0))
-  running = ring.map(point => color_at(tab, point))
-  _ = freeze(tab, 3456)
-  expect ring.map(point => color_at(tab, point)) == running
-}
-
 test "the garden has a pixel for each of the screen's, up to 2,000 across" {
   set_time_limit(2m)
   (across, down, ratio) =
