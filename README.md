@@ -10,6 +10,23 @@ It's written in Stet, whose pages are experimental, and has only been tried in C
     stet prove --thorough
     stet test --thorough --scripts
 
+## Open questions
+
+The spec doesn't settle these. The first two bear on its rules, so decide them before a release.
+
+1. **Should a portrait show what wrong colors have cost?** They wear down an admirer's gift, but the
+   next flash wipes them from her portrait. So two admirers with the same picture and strip can give
+   200 and 100, and the player can lose the third star with no warning. Her portrait could show what
+   she's still worth, or keep a mark as a rival's does.
+2. **Should a won admirer's portrait go on showing what she sees?** It keeps the flash that won her,
+   which agrees with her points, but the spec has portraits show what every watcher saw.
+3. **Should leaves shade him from the sun?** They don't, so in The Long Day and Figure of Eight a
+   watcher can see a color whose sunbeam is drawn through a clump. Shade would change both puzzles.
+4. **Should the last win beat a third alarm at the same instant?** It does, and earns a star.
+5. **Should a dot be lit for a dive that helps?** One that gives only part of her color stays dark,
+   even when that part is all she still needs.
+6. **Should choosing a garden ask before it abandons a day?** It doesn't, even for the same garden.
+
 ## How to play
 
 Hold Space, the big button or the garden itself to flare. Escape pauses.
@@ -52,6 +69,7 @@ portraits. All of this is proved:
 - A rival costs 100 points for every flash in which he sees color, once for each.
 - Black or leaves never change anyone's points, and the score is exactly those wins less those
   alarms.
+- The points in the announcements and the bursts add up to each change in the score.
 
 **Each admirer can be won only once.** It's proved that her portrait and her points never change for
 the rest of the day, and that the score is at most 200 for each admirer who's won.
@@ -61,29 +79,32 @@ the instant of a third alarm or of sunset. Otherwise the third alarm or sunset e
 changes afterward. Only a won day has stars: one, another for no alarms, and another for at least
 170 points an admirer.
 
-It's also proved that every tick of flaring costs energy, that he can't flare without any, and that
-flaring slows time to a quarter. Adding a result never makes a garden's record worse, or better than
-what was earned, and leaves the other gardens' alone. The proofs are about calls that return, and
-don't rule out a panic.
+It's also proved that every tick of flaring costs energy, unless a new dive fills him up on that same
+tick, that he can't flare without any, and that flaring slows time to a quarter. Adding a result
+never makes a garden's record worse, or better than what was earned, and leaves the other gardens'
+alone. The proofs are about calls that return, and don't rule out a panic.
 
 ### What's only tested
 
 The proofs stop at the values that the page is given. All that's drawn or shown is only tested, as
-are the controls, pausing, the clock, the announcements, the dots and saving in the browser.
+are the controls, pausing, the clock, the announcements' words, the dots and saving in the browser.
 
 - Page tests play whole days, and read back the figures, each portrait's picture and the widths in a
-  strip. At a few instants, they compare the canvas with the rules: the fan's hues and shadows, the
-  swaying leaves, the hearts and the flyer.
+  strip. At a few instants, they compare the canvas with the rules: the fan's hues and shadows, its
+  ghost, the swaying leaves, the hearts, the flyer, an alarmed rival and the bursts.
 - Each hue is the color that its name says, and is the same on the canvas and in the style sheet.
-- The day pauses when the window loses the focus or is hidden. The test's browser takes the focus
-  from a tab that it hides, so hiding isn't tested by itself.
+- The day pauses when the window loses the focus or is hidden, and on Escape even if a tooltip is
+  showing. A key that goes down before the results doesn't press their buttons.
+- Every win and alarm is announced once, in order. No real screen reader has been tried.
+- The garden and its controls are in view when a day starts or resumes, in windows as small as 320
+  by 568 and 568 by 320. On a phone, some or all of the portraits are below them.
 - Perfect timing earns three stars in every garden, and holding the button all day earns none. Every
   dot is checked by playing its dive.
-- The fan's shadows can't be drawn from inside a clump, so a test makes sure that no garden has him
-  throw a fan from there.
+- A clump's shadow covers just what it hides, even when he's inside it.
+- test/real_browser.py plays the built page on Chromium's own frames. It checks that the canvas is
+  never a frame behind the rules, and that a flash makes a sound unless it's muted.
 
-Nothing checks the sound, the scenery, the fan's faint ghost, the glow and badge of an alarmed
-rival, or the bursts that mark a win or an alarm.
+Nothing checks the scenery, or which notes are played.
 
 ## The code
 
