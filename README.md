@@ -69,7 +69,7 @@ portraits. All of this is proved:
 - A rival costs 100 points for every flash in which he sees color, once for each.
 - Black or leaves never change anyone's points, and the score is exactly those wins less those
   alarms.
-- The points in the announcements and the bursts add up to each change in the score.
+- The wins and alarms that the page is given to announce add up to each change in the score.
 
 **Each admirer can be won only once.** It's proved that her portrait and her points never change for
 the rest of the day, and that the score is at most 200 for each admirer who's won.
