@@ -10,23 +10,6 @@ It's written in Stet, whose pages are experimental, and has only been tried in C
     stet prove --thorough
     stet test --thorough --scripts
 
-## Open questions
-
-The spec doesn't settle these. The first two bear on its rules, so decide them before a release.
-
-1. **Should a portrait show what wrong colors have cost?** They wear down an admirer's gift, but the
-   next flash wipes them from her portrait. So two admirers with the same picture and strip can give
-   200 and 100, and the player can lose the third star with no warning. Her portrait could show what
-   she's still worth, or keep a mark as a rival's does.
-2. **Should a won admirer's portrait go on showing what she sees?** It keeps the flash that won her,
-   which agrees with her points, but the spec has portraits show what every watcher saw.
-3. **Should leaves shade him from the sun?** They don't, so in The Long Day and Figure of Eight a
-   watcher can see a color whose sunbeam is drawn through a clump. Shade would change both puzzles.
-4. **Should the last win beat a third alarm at the same instant?** It does, and earns a star.
-5. **Should a dot be lit for a dive that helps?** One that gives only part of her color stays dark,
-   even when that part is all she still needs.
-6. **Should choosing a garden ask before it abandons a day?** It doesn't, even for the same garden.
-
 ## How to play
 
 Hold Space, the big button or the garden itself to flare. Escape pauses.
@@ -38,11 +21,14 @@ Hold Space, the big button or the garden itself to flare. Escape pauses.
   the last admirer is won at that same instant, the day counts as won.
 - Flaring slows time to a quarter. He has three seconds of energy, and each new dive restores one.
 - The sun shifts the colors, so the lit dots on a portrait mark the dives that are enough by
-  themselves to win her with no alarm.
+  themselves to win her with no alarm. A dive that gives only part of her color stays dark, even when
+  that part is all she still needs.
+- Choosing a garden, even the same one, abandons the day without asking.
 
 A portrait shows the last color of the latest flash, or black or leaves if there was none, and its
-strip shows all of that flash. An admirer who's won keeps the flash that won her, and a rival keeps a
-mark for each alarm. Leaves block only the view, and never shade him from the sun.
+strip shows all of that flash. An admirer who's won keeps the flash that won her, whatever she sees
+later, and a rival keeps a mark for each alarm. Leaves block only the view, and never shade him from
+the sun.
 
 ## The rules that it keeps
 
