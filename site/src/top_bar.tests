@@ -1,4 +1,4 @@
-import test_tabs { css, open_blank_tab, wait }
+import test_tabs { BrowserTab, css, open_blank_tab, wait }
 import ./helpers { flare, start }
 
 with test_tabs
@@ -39,4 +39,47 @@ test "muting is remembered, and Space still flares while that button has the foc
   expect tab.texts(css(".energy")) == ["Energy 90%"]
   tab.reload()
   expect tab.is_visible("Unmute")
+}
+
+test "one record that makes no sense doesn't take the others with it" {
+  set_time_limit(5m)
+  tab = open_with_records(
+    `{"by_garden":{"The Neighbor":{"score":1,"stars":9},"West Wind":{"score":700,"stars":3}}}`
+  )
+
+  expect tab.is_visible("The Neighbor, 0 stars") and tab.is_visible("West Wind, 3 stars")
+  win_first_light(tab)
+  tab.reload()
+  expect tab.is_visible("First Light, 3 stars") and tab.is_visible("West Wind, 3 stars")
+  expect tab.stored(:local, "records")
+    == `{"by_garden":{"West Wind":{"score":700,"stars":3},"First Light":{"score":600,"stars":3}}}`
+}
+
+test "saved text that can't be read at all starts the records afresh" {
+  set_time_limit(5m)
+  tab = open_with_records("oops")
+  expect tab.count(css("nav button[aria-label$=', 0 stars']")) == 6
+  win_first_light(tab)
+  tab.reload()
+  expect tab.is_visible("First Light, 3 stars") and tab.count(css("nav .earned")) == 3
+}
+
+fn open_with_records(text: Str) -> BrowserTab {
+  tab = open_blank_tab()
+  tab.store(:local, "records", text)
+  tab.resize(500, 1000)
+  tab.visit("/")
+  tab.set_frame_rate(10)
+  wait(200ms)
+  tab
+}
+
+fn win_first_light(tab: BrowserTab) {
+  tab.click("Start")
+  for gap in [7500ms, 7800ms, 20600ms] {
+    wait(gap)
+    flare(tab, 400ms)
+  }
+
+  expect tab.count(css(".portrait.won")) == 3
 }
