@@ -32,7 +32,7 @@ var owed_ticks = 0.0
 // A press that's over before the next tick still counts for that tick.
 var has_fresh_press = false
 
-live saved = storage.slot("records", Records {})
+live saved = storage.slot("records", Records {}, from_text: records.read)
 pub live bests = @saved.value.by_garden
 
 pub fn visit(index: Int) {

@@ -7,6 +7,8 @@ pub Best is Json
 pub data Records { by_garden: Map<Text, Best> = Map() }
 pub Records is Json
 
+pub fn read(text: Str) -> Records? { json.try_decode<Records>(text) }
+
 // The best score and the most stars may come from different days.
 pub fn Records.add(edit self, garden: Str, latest: Best) {
   claim @by_garden.get(garden) is some(best) and is_as_good(best, latest)
