@@ -86,6 +86,8 @@ are the controls, pausing, the clock, the announcements' words, the dots and sav
   by 568 and 568 by 320. On a phone, some or all of the portraits are below them.
 - Perfect timing earns three stars in every garden, and holding the button all day earns none. Every
   dot is checked by playing its dive.
+- A saved record that makes no sense is ignored, and the other gardens' are shown and kept. If the
+  saved text can't be read at all, the records start afresh.
 - A clump's shadow covers just what it hides, even when he's inside it.
 - test/real_browser.py plays the built page on Chromium's own frames. It checks that the canvas is
   never a frame behind the rules, and that a flash makes a sound unless it's muted.

@@ -7,7 +7,19 @@ pub Best is Json
 pub data Records { by_garden: Map<Text, Best> = Map() }
 pub Records is Json
 
-pub fn read(text: Str) -> Records? { json.try_decode<Records>(text) }
+// A garden's record that makes no sense is left out, and costs none of the others.
+pub fn read(text: Str) -> Records? {
+  if json.try_decode<Records>(text) is some(whole) { return whole }
+
+  options = json.Options { allow_duplicates: true, keep_deeper_raw: true }
+  saved = json.parse_with(text, options) catch _ { return none }
+  var records = Records {}
+  for entry in try saved.at("by_garden").as_object() {
+    if json.try_decode<Best>(entry.value.json()) is some(best) { records.add(entry.name, best) }
+  }
+
+  records
+}
 
 // The best score and the most stars may come from different days.
 pub fn Records.add(edit self, garden: Str, latest: Best) {

@@ -34,3 +34,11 @@ test "each garden's record is read and kept just as if it were saved alone" (ent
   expected["just won"] = latest
   expect read(json.encode(records))?.by_garden == expected
 }
+
+test "a null, or a garden that's saved twice, doesn't spoil a sound record" {
+  bad = each(`"b":null`, `"a":null`, `"b":{"score":1,"stars":1,"stars":2}`)
+  records = read(`{"by_garden":{"a":{"score":500,"stars":1},BAD}}`.replace("BAD", bad))
+  expect records.map(it => json.encode(it)) == `{"by_garden":{"a":{"score":500,"stars":1}}}`
+}
+
+expect read(each("", "oops", "[]", `{"by_garden":5}`, `{"by_garden":{"a":`)) is none
