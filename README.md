@@ -65,6 +65,9 @@ the instant of a third alarm or of sunset. Otherwise the third alarm or sunset e
 changes afterward. Only a won day has stars: one, another for no alarms, and another for at least
 170 points an admirer.
 
+**A win chimes and an alarm scolds.** It's proved that a tick's news calls for one chime for each win
+and one scolding for each alarm, and no others. What those sound like is only tested.
+
 It's also proved that every tick of flaring costs energy, unless a new dive fills him up on that same
 tick, that he can't flare without any, and that flaring slows time to a quarter. Adding a result
 never makes a garden's record worse, or better than what was earned, and leaves the other gardens'
@@ -90,9 +93,10 @@ are the controls, pausing, the clock, the announcements' words, the dots and sav
   saved text can't be read at all, the records start afresh.
 - A clump's shadow covers just what it hides, even when he's inside it.
 - test/real_browser.py plays the built page on Chromium's own frames. It checks that the canvas is
-  never a frame behind the rules, and that a flash makes a sound unless it's muted.
+  never a frame behind the rules, and that a flash makes a sound unless it's muted. It then plays to
+  the tick, and hears a win ring and an alarm rasp.
 
-Nothing checks the scenery, or which notes are played.
+Nothing checks the scenery, or the pitch of the notes.
 
 ## The code
 

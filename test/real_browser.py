@@ -4,7 +4,7 @@ import functools, http.server, json, os, shutil, signal, subprocess, tempfile, t
 
 # This runs before the page does. Its frame loop is therefore the first, and sees what the frame
 # before it left on the screen. Where the sun is painted tells the beat that the canvas shows.
-SPY = """
+FRAME_SPY = """
 let sunX = 0;
 const arc = CanvasRenderingContext2D.prototype.arc;
 CanvasRenderingContext2D.prototype.arc = function (x, y, radius) {
@@ -18,12 +18,33 @@ window.beatsBehind = [];
   if (gauge) beatsBehind.push(Math.round(gauge.value - (sunX - 60) / 880 * gauge.max));
   requestAnimationFrame(watch);
 })();
+"""
 
-window.tones = 0;
-const start = OscillatorNode.prototype.start;
-OscillatorNode.prototype.start = function () {
-  tones += 1;
+# Keeps the wave and the length of each tone that's played.
+EAR = """
+window.tones = [];
+const { start, stop } = OscillatorNode.prototype;
+OscillatorNode.prototype.start = function (time) {
+  tones.push(this.heard = { wave: this.type, seconds: -time });
   return start.apply(this, arguments);
+};
+
+OscillatorNode.prototype.stop = function (time) {
+  this.heard.seconds += time;
+  return stop.apply(this, arguments);
+};
+"""
+
+# Frames come only when they're asked for, and each is a tenth of a second, which is 24 ticks.
+STEPPER = """
+let now = 0, waiting = [];
+window.requestAnimationFrame = wake => waiting.push(wake);
+window.playFrames = async count => {
+  for (let frame = 0; frame < count; frame++) {
+    now += 100;
+    for (const wake of waiting.splice(0)) wake(now);
+    await new Promise(done => setTimeout(done));
+  }
 };
 """
 
@@ -55,15 +76,19 @@ class Browser:
             if reply.get("id") == self.calls:
                 return reply["result"]
 
-    def open(self, address):
+    def open(self, address, spies):
+        """Each page is a first visit, in a tab of its own. The spies run before it does."""
+        self.session = {}
         target = self.call("Target.createTarget", url="about:blank")["targetId"]
         self.session = self.call("Target.attachToTarget", targetId=target, flatten=True)
         self.call("Page.enable")
-        self.call("Page.addScriptToEvaluateOnNewDocument", source=SPY)
+        self.call("Page.addScriptToEvaluateOnNewDocument", source="localStorage.clear();" + spies)
         self.call("Page.navigate", url=address)
 
     def value(self, script):
-        return self.call("Runtime.evaluate", expression=script, returnByValue=True)["result"].get("value")
+        reply = self.call("Runtime.evaluate", expression=script, returnByValue=True, awaitPromise=True)
+        assert "exceptionDetails" not in reply, reply
+        return reply["result"].get("value")
 
     def wait_for(self, script):
         while not self.value(script):
@@ -72,6 +97,18 @@ class Browser:
     def click(self, label):
         self.wait_for(f"""(button => (button?.click(), !!button))([...document.querySelectorAll("button")]
             .find(button => (button.ariaLabel ?? button.textContent) == "{label}"))""")
+
+    def start_day(self, garden):
+        self.click(f"{garden}, 0 stars")
+        self.value("playFrames(2)")
+        self.click("Start")
+
+    def play(self, rest, hold):
+        """Rests and then flares, for exactly so many ticks."""
+        self.value(f"playFrames({rest // 24})")
+        self.call("Input.dispatchKeyEvent", type="keyDown", key=" ")
+        self.value(f"playFrames({hold // 24})")
+        self.call("Input.dispatchKeyEvent", type="keyUp", key=" ")
 
     def close(self):
         # Chromium quits when its pipe closes.
@@ -96,18 +133,36 @@ def check_that_the_canvas_keeps_up(browser):
 
 def count_tones_in_a_flash(browser):
     energy = 'document.querySelector(".energy progress").value'
-    before = browser.value(f"tones = 0, {energy}")
+    before = browser.value(f"tones = [], {energy}")
     browser.call("Input.dispatchKeyEvent", type="keyDown", key=" ")
     browser.wait_for(f"{energy} <= {before - 60}")
     browser.call("Input.dispatchKeyEvent", type="keyUp", key=" ")
-    return browser.value("tones")
+    return browser.value("tones.length")
 
 
 def check_that_a_flash_hums_unless_muted(browser):
-    assert browser.value("tones") == 0, "there was sound before the player had flared"
+    assert browser.value("tones.length") == 0, "there was sound before the player had flared"
     assert count_tones_in_a_flash(browser) > 0, "a flash was silent"
     browser.click("Mute")
     assert count_tones_in_a_flash(browser) == 0, "a muted flash made a sound"
+
+
+def check_that_a_win_chimes_and_an_alarm_scolds(browser):
+    for garden, flashes, news, expected in [
+        ("First Light", [(0, 120)], "", (0, 0)),
+        ("First Light", [(0, 120), (1776, 48)], "Poppy saw orange and is won, for 165 points.", (4, 0)),
+        ("The Neighbor", [(840, 24)], "Rufus saw orange and raised the alarm, for -100 points.", (0, 4)),
+    ]:
+        browser.start_day(garden)
+        browser.value("tones = []")
+        for rest, hold in flashes:
+            browser.play(rest, hold)
+
+        # A chime is four pure notes that ring on, and a scolding is four rasps.
+        ringing = browser.value('tones.filter(tone => tone.wave == "sine" && tone.seconds > 0.5).length')
+        rasping = browser.value('tones.filter(tone => tone.wave == "sawtooth").length')
+        assert browser.value('document.getElementById("news").textContent') == news
+        assert (ringing, rasping) == expected, f"{news!r} came with {ringing} notes and {rasping} rasps"
 
 
 class QuietFiles(http.server.SimpleHTTPRequestHandler):
@@ -128,9 +183,12 @@ def main():
     with tempfile.TemporaryDirectory(ignore_cleanup_errors=True) as profile:
         browser = Browser(profile)
         try:
-            browser.open(f"http://127.0.0.1:{server.server_port}/")
+            address = f"http://127.0.0.1:{server.server_port}/"
+            browser.open(address, FRAME_SPY + EAR)
             check_that_the_canvas_keeps_up(browser)
             check_that_a_flash_hums_unless_muted(browser)
+            browser.open(address, STEPPER + EAR)
+            check_that_a_win_chimes_and_an_alarm_scolds(browser)
         finally:
             browser.close()
 

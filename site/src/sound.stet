@@ -19,6 +19,10 @@ var audio: AudioContext? = none
 pub fn toggle() { @setting.set(not @is_on) }
 
 pub fn accompany(day: Day, happened: [News]) {
+  // Each win chimes and each alarm scolds, and nothing else does either.
+  claim chime.calls.size == happened.count(item => item.points > 0)
+  claim scold.calls.size == happened.count(item => item.points <= 0)
+
   if day.is_flaring and day.energy % ticks_per_shimmer == 0 { shimmer(day) }
   for item in happened {
     if item.is_win() { chime(notes[Int(item.hue)]) } else { scold() }
