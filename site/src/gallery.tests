@@ -3,7 +3,7 @@
 import test_tabs { BrowserTab, css, role, wait }
 import ./helpers {
   black, blue, card, color_in_garden, color_in_portrait, flare, gold, green, is_leafy, orange, red,
-  score, start, throat_seen_by, violet,
+  marks, score, start, throat_seen_by, violet, worth,
 }
 
 with test_tabs
@@ -149,4 +149,63 @@ test "a strip shows each sight in order, as wide as it was long" {
     expect tab.attribute(stretch, "class") == "sight-{sight}"
     expect (boxes[i].width - whole * F64(ticks) / 240.0).abs() < 0.1
   }
+}
+
+test "a portrait shows what wrong colors have cost, after the next flash has wiped them" {
+  set_time_limit(2m)
+  (first_flash, expected, hues) =
+    each((200ms, "Worth 200", ""), (500ms, "Worth 165", "red"), (1200ms, "Worth 100", "red"))
+
+  tab = start()
+  for name in ["Poppy", "Fern", "Goldie"] {
+    expect worth(tab, name) == "Worth 200" and marks(tab, name).is_empty()
+  }
+
+  flare(tab, first_flash)
+  wait(2s)
+  flare(tab, 100ms)
+  expect tab.texts(css("#portrait-Poppy :is(.points, .caption)")) == ["0", "Saw black"]
+  expect worth(tab, "Poppy") == expected and marks(tab, "Poppy").join(" ") == hues
+  expect score(tab) == "0"
+}
+
+test "her worth falls during a flash, each wrong hue leaves one mark, and a new day clears them" {
+  set_time_limit(2m)
+  tab = start()
+
+  // Poppy gets red from beat 50.
+  tab.key_down("space")
+  wait(300ms)
+  expect worth(tab, "Poppy") == "Worth 189" and marks(tab, "Poppy") == ["red"]
+  wait(200ms)
+  tab.key_up("space")
+  wait(7900ms)
+  flare(tab, 100ms)
+  expect worth(tab, "Poppy") == "Worth 153" and marks(tab, "Poppy") == ["red"]
+
+  // The ticket's rest of 1,668 ticks is half a frame over a whole number of them.
+  wait(6900ms)
+  tab.set_frame_rate(20)
+  wait(50ms)
+  flare(tab, 100ms)
+  expect worth(tab, "Poppy") == "Worth 141" and marks(tab, "Poppy") == ["red", "gold"]
+  tab.click("Pause")
+  tab.click("Start over")
+  expect worth(tab, "Poppy") == "Worth 200" and marks(tab, "Poppy").is_empty()
+}
+
+test "she gives what she was worth, and keeps her marks but gains no more" {
+  set_time_limit(2m)
+  tab = start()
+  flare(tab, 500ms)
+  wait(7400ms)
+  expect worth(tab, "Poppy") == "Worth 165"
+  flare(tab, 200ms)
+  won = "Poppy +165 Loves orange Won Saw orange"
+  expect card(tab, "Poppy") == won and marks(tab, "Poppy") == ["red"] and score(tab) == "165"
+
+  // This sends her red.
+  wait(400ms)
+  flare(tab, 400ms)
+  expect card(tab, "Poppy") == won and marks(tab, "Poppy") == ["red"] and score(tab) == "165"
 }

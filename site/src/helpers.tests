@@ -51,3 +51,18 @@ pub fn color_in_portrait(tab: BrowserTab, name: Str, x: Int, y: Int) -> TestColo
 pub fn throat_seen_by(tab: BrowserTab, name: Str) -> TestColor {
   color_in_portrait(tab, name, 7, 6)
 }
+
+// This is empty if her portrait doesn't show a worth.
+pub fn worth(tab: BrowserTab, name: Str) -> Text {
+  tab.texts(css("#portrait-{name} .worth")).join("")
+}
+
+// The hues of her marks, in order. Each has to be painted in the hue that a screen reader is told.
+pub fn marks(tab: BrowserTab, name: Str) -> List<Text> {
+  List.filled_by(tab.count(css("#portrait-{name} .mark")), i => {
+    mark = css("#portrait-{name} .mark:nth-child({i + 1})")
+    hue = tab.name_of(mark).strip_prefix("Wrong color: ") else panic("it doesn't say its hue")
+    expect tab.is_visible(mark) and tab.attribute(mark, "class") == "mark sight-{hue}"
+    "{hue}"
+  })
+}
