@@ -37,6 +37,7 @@ pub fn Day.new(garden: Garden) -> Day {
   claim (result.beat, result.energy, result.is_flaring) == (0, 720, false)
   claim every portrait in result.portraits { portrait.points() == 0 and portrait.seen is none }
   claim every portrait in result.portraits { portrait.charm == 0 and portrait.wrong_ticks == 0 }
+  claim every portrait in result.portraits { portrait.worth() == 200 and portrait.marks.is_empty() }
 
   Day { garden, portraits: garden.watchers.map(watcher => Portrait(watcher.role)) }
 }
@@ -133,6 +134,12 @@ pub fn Day.tick(edit self, is_held: Bool) {
     if before.is_won() { identical(@portraits[i], before) }
   }
 
+  // Her worth never rises, and she gives just what she was worth as she was won.
+  claim every i, before in old @portraits { @portraits[i].worth() <= before.worth() }
+  claim every i, before in old @portraits {
+    if @portraits[i].is_won() { @portraits[i].points() == before.worth() }
+  }
+
   // Every portrait follows the view from its own perch, in the scene that's then drawn.
   claim if @is_flaring and not was_over {
     every i, watcher in @garden.watchers {
@@ -178,6 +185,15 @@ spec fn follows(before: Portrait, after: Portrait, sight: Sight, is_new_flash: B
   // The strip has every tick of this flash, in order, and nothing of an earlier one.
   earlier = if is_new_flash { [] } else { tick_by_tick(before.glimpses) }
   if tick_by_tick(after.glimpses) != earlier + [sight] { return false }
+
+  // A wrong hue leaves a mark on its first tick, after any others, and nothing else changes them.
+  marks = match (before.role, sight) {
+    (:admirer(favorite), :color(hue)) if hue != favorite and not before.marks.has(hue) =>
+      before.marks + [hue]
+    else => before.marks
+  }
+
+  if after.marks != marks { return false }
 
   // A color stays in the picture for the rest of its own flash, and no longer.
   had_color = not is_new_flash and before.seen is some(:color(_))

@@ -1,6 +1,8 @@
 // A tenth of a second is 24 ticks. That's 96 beats with folded feathers, and 24 while he flares.
 // The beats at which each hue crosses each perch were worked out apart from this program.
 import test_tabs { BrowserTab, css, role, wait }
+import ./day { Day }
+import ./gardens { gardens }
 import ./helpers {
   black, blue, card, color_in_garden, color_in_portrait, flare, gold, green, is_leafy, orange, red,
   marks, score, start, throat_seen_by, violet, worth,
@@ -208,4 +210,40 @@ test "she gives what she was worth, and keeps her marks but gains no more" {
   wait(400ms)
   flare(tab, 400ms)
   expect card(tab, "Poppy") == won and marks(tab, "Poppy") == ["red"] and score(tab) == "165"
+}
+
+test "whatever she's shown, a portrait has her worth and a mark for each wrong hue that she saw" {
+  set_time_limit(3m)
+
+  // Each flash is the frames to wait and then to flare.
+  (index, flashes) = each(
+    (0, [(0, 5), (1, 12), (60, 4), (0, 6)][..]),
+    (1, [(59, 2), (1, 1), (84, 1)][..]),
+    (2, [(0, 2), (4, 8), (1, 3)][..]),
+    (5, [(1, 3), (18, 2), (10, 1)][..]),
+  )
+
+  garden = gardens[index]
+  tab = start(garden: garden.name)
+  var day = Day(garden)
+  var wrong_hues = garden.watchers.map(_ => List<Text>())
+  for (folded, flaring) in flashes {
+    wait(100ms * folded)
+    flare(tab, 100ms * flaring)
+    for tick in 0..24 * (folded + flaring) {
+      day.tick(tick >= 24 * folded)
+      for i, watcher in garden.watchers {
+        :color(hue) = day.scene().sight_from(watcher.perch) else continue
+        if day.is_flaring and day.portraits[i].is_waiting() and watcher.role != :admirer(hue) {
+          wrong_hues[i].push(hue.name)
+        }
+      }
+    }
+
+    for i, watcher in garden.watchers {
+      expected = "Worth {200 - min(100, wrong_hues[i].size / 2)}"
+      expect worth(tab, watcher.name) == if day.portraits[i].is_waiting() { expected } else { "" }
+      expect marks(tab, watcher.name) == Set.of(wrong_hues[i]).map(hue => hue)
+    }
+  }
 }

@@ -25,6 +25,8 @@ pub type Portrait {
   pub readonly glimpses: List<Glimpse> = [],
   pub readonly charm: Int = 0,
   pub readonly wrong_ticks: Int = 0,
+  // The wrong hues that an admirer saw before she was won, in the order that she first saw them.
+  pub readonly marks: List<Hue> = [],
   // For each flash that alerted a rival, the hue that did it.
   pub readonly alarms: List<Hue> = [],
 }
@@ -37,6 +39,9 @@ pub type Portrait {
   claim if @role is :rival {
     @charm == 0 and (@seen is not some(:color(_)) or @alarms.size > 0)
   }
+  // She has a mark just when she has seen a wrong hue, and never two for the same one.
+  claim @marks.is_empty() == (@wrong_ticks == 0)
+  claim every hue: Hue { @marks.count(mark => mark == hue) <= 1 }
   // The picture agrees with the strip.
   claim @seen == picture_of(tick_by_tick(@glimpses))
   claim every glimpse in @glimpses { glimpse.ticks >= 1 }
@@ -67,6 +72,11 @@ pub fn Portrait.shows_color(self) -> Bool { @seen is some(:color(_)) }
 
 // What she gives when she's won, if she sees no more of the wrong hues first.
 pub fn Portrait.worth(self) -> Int {
+  claim result == 200 - min(100, @wrong_ticks / 2)
+
+  // She never loses worth without a mark to show why.
+  claim result == 200 or not @marks.is_empty()
+
   win_points + max(0, best_bonus - @wrong_ticks / ticks_per_lost_point)
 }
 
@@ -80,6 +90,7 @@ pub fn Portrait.points(self) -> Int {
 // Clears the picture for a new flash.
 pub fn Portrait.blink(edit self) {
   claim @points() == old @points()
+  claim @worth() == old @worth() and @marks == old @marks
 
   if @is_won() { return }
   @seen = none
