@@ -16,7 +16,12 @@ Hold Space, the big button or the garden itself to flare. Escape pauses.
 
 - A faint ghost shows where the fan would fall, and each admirer's heart rides her color in it.
   Flare as the heart crosses her eye. It takes 0.3 seconds of her color, in any flashes, to win her.
-- She gives 200 points. Showing her other colors first wears that down, as far as 100.
+- Until she's won, her portrait says what she's worth: what she'll give if she sees no more wrong
+  colors. That starts at 200, and wrong colors wear it down as far as 100. Her points stay 0 until
+  she's won.
+- Her portrait keeps a mark, a small cross, for each wrong hue that she has seen, in the order first
+  seen. Marks outlast later flashes and her win, she gains none once she's won, and a new day clears
+  them.
 - Each flash in which a rival sees any color costs 100 points, and the third alarm ends the day. If
   the last admirer is won at that same instant, the day counts as won.
 - Flaring slows time to a quarter. He has three seconds of energy, and each new dive restores one.
@@ -52,6 +57,10 @@ portraits. All of this is proved:
   or the last sight if there's no color. A new flash wipes both, unless she's been won.
 - An admirer is won by 72 ticks of her favorite hue, and is then pictured seeing it. She gives 200
   points, less one for each two ticks of other hues, and never under 100.
+- She gives exactly what she was worth as she was won. Her worth starts at 200, never rises during a
+  day, and is under 200 only if she has a mark.
+- Her marks are exactly the wrong hues that she saw before she was won, once each, in the order first
+  seen. A day begins with none.
 - A rival costs 100 points for every flash in which he sees color, once for each.
 - Black or leaves never change anyone's points, and the score is exactly those wins less those
   alarms.
@@ -78,9 +87,9 @@ alone. The proofs are about calls that return, and don't rule out a panic.
 The proofs stop at the values that the page is given. All that's drawn or shown is only tested, as
 are the controls, pausing, the clock, the announcements' words, the dots and saving in the browser.
 
-- Page tests play whole days, and read back the figures, each portrait's picture and the widths in a
-  strip. At a few instants, they compare the canvas with the rules: the fan's hues and shadows, its
-  ghost, the swaying leaves, the hearts, the flyer, an alarmed rival and the bursts.
+- Page tests play whole days, and read back the figures, each portrait's picture, worth and marks,
+  and the widths in a strip. At a few instants, they compare the canvas with the rules: the fan's hues
+  and shadows, its ghost, the swaying leaves, the hearts, the flyer, an alarmed rival and the bursts.
 - Each hue is the color that its name says, and is the same on the canvas and in the style sheet.
 - The day pauses when the window loses the focus or is hidden, and on Escape even if a tooltip is
   showing. A key that goes down before the results doesn't press their buttons.

@@ -182,7 +182,15 @@ progress::-moz-progress-bar { background: var(--fill); }
 .portrait canvas { flex: none; align-self: end; width: 7rem; height: auto; }
 .portrait.won { border-color: #4be3a0; --points: #4be3a0; }
 .portrait.alerted { border-color: #ff7a6e; --points: #ff7a6e; }
-.facts { flex: 1; min-width: 0; padding-bottom: 0.6rem; color: var(--mist); font-size: 0.8125rem; }
+.facts {
+  flex: 1;
+  min-width: 0;
+  padding-bottom: 0.4rem;
+  color: var(--mist);
+  font-size: 0.8125rem;
+  line-height: 1.2;
+}
+
 .facts > :is(p, hgroup) {
   display: flex;
   align-items: center;
@@ -192,7 +200,7 @@ progress::-moz-progress-bar { background: var(--fill); }
   white-space: nowrap;
 }
 
-.facts h3 { margin: 0; color: var(--cream); font-size: 1.1rem; font-weight: 600; }
+.facts h3 { margin: 0; color: var(--cream); font: 600 1.1rem / 1.1 var(--font-heading); }
 .points { margin: 0; color: var(--points, var(--mist)); font-size: 1rem; font-weight: 700; }
 .caption { color: var(--cream); }
 .alarm {
@@ -204,12 +212,25 @@ progress::-moz-progress-bar { background: var(--fill); }
   background: var(--sight);
 }
 
+/* Her worth is only a prospect, so it's quiet beside the points. The row stays when she's won. */
+.prospect { min-height: 1.2em; }
+.worth { font-style: italic; }
+.marks { display: flex; gap: 0.1em; margin-left: auto; }
+.mark {
+  width: 0.8em;
+  height: 0.8em;
+  background: var(--sight);
+  clip-path: polygon(
+    22% 0, 50% 28%, 78% 0, 100% 22%, 72% 50%, 100% 78%, 78% 100%, 50% 72%, 22% 100%, 0 78%, 28% 50%, 0 22%
+  );
+}
+
 .wish { color: color-mix(in srgb, var(--sight) 80%, white); }
 
 .strip {
   display: flex;
   height: 0.5rem;
-  margin-top: 0.3rem;
+  margin-top: 0.2rem;
   overflow: hidden;
   border: 1px solid var(--edge);
   border-radius: 1rem;

@@ -48,6 +48,7 @@ view Card(watcher: Watcher, portrait: Portrait) {
         <span class="caption">{caption(portrait)}</span>
         if portrait.is_waiting() { <Forecast watcher={watcher}/> }
       </p>
+      if portrait.role != :rival { <Prospect portrait={portrait}/> }
       <div class="strip" aria-hidden="true">
         for i, glimpse in portrait.glimpses key i {
           <i class="sight-{word_for(glimpse.sight)}" style.flex-grow={glimpse.ticks}></i>
@@ -81,6 +82,18 @@ view Standing(portrait: Portrait) {
       </span>
     }
   }
+}
+
+// What an admirer would still give, and the wrong hues that have worn it down.
+view Prospect(portrait: Portrait) {
+  <p class="prospect">
+    if portrait.is_waiting() { <span class="worth">"Worth {portrait.worth()}"</span> }
+    <span class="marks">
+      for i, hue in portrait.marks key i {
+        <i class="mark sight-{hue.name}" role="img" aria-label="Wrong color: {hue.name}"></i>
+      }
+    </span>
+  </p>
 }
 
 // A dot for each dive, which is lit if she can be won on that one.

@@ -13,22 +13,22 @@ with test_tabs
 test "the portraits and the score follow each flash" {
   set_time_limit(2m)
   tab = start()
-  expect card(tab, "Poppy") == "Poppy 0 Loves orange 0% Watching" and score(tab) == "0"
+  expect card(tab, "Poppy") == "Poppy 0 Loves orange 0% Watching Worth 200" and score(tab) == "0"
 
   // Poppy gets orange from beat 7160 to 7592.
   wait(7500ms)
   flare(tab, 400ms)
   expect card(tab, "Poppy") == "Poppy +200 Loves orange Won Saw orange" and score(tab) == "200"
-  expect card(tab, "Fern") == "Fern 0 Loves green 0% Saw black"
+  expect card(tab, "Fern") == "Fern 0 Loves green 0% Saw black Worth 200"
   expect throat_seen_by(tab, "Poppy") == orange and throat_seen_by(tab, "Fern") == black
 
   // Fern gets green from 7864 to 8000, and then gold until 8088.
   wait(600ms)
   flare(tab, 200ms)
-  expect card(tab, "Fern") == "Fern 0 Loves green 66% Saw green"
+  expect card(tab, "Fern") == "Fern 0 Loves green 66% Saw green Worth 200"
   wait(100ms)
   flare(tab, 200ms)
-  expect card(tab, "Fern") == "Fern 0 Loves green 66% Saw gold" and score(tab) == "200"
+  expect card(tab, "Fern") == "Fern 0 Loves green 66% Saw gold Worth 176" and score(tab) == "200"
   expect throat_seen_by(tab, "Poppy") == orange and throat_seen_by(tab, "Fern") == gold
   expect tab.count(css("#portrait-Fern .strip .sight-gold:only-child")) == 1
 
@@ -119,16 +119,17 @@ test "red, violet and blue are pictured as they're named, and a new flash wipes 
   // Ruby gets red from beat 4571 to 4800. Iris gets violet from 5414, and blue from 5454.
   wait(4800ms)
   flare(tab, 100ms)
-  expect card(tab, "Ruby") == "Ruby 0 Loves red 33% Saw red" and throat_seen_by(tab, "Ruby") == red
+  expect card(tab, "Ruby") == "Ruby 0 Loves red 33% Saw red Worth 200"
+    and throat_seen_by(tab, "Ruby") == red
   wait(800ms)
   flare(tab, 200ms)
-  expect card(tab, "Iris") == "Iris 0 Loves blue 0% Saw violet"
+  expect card(tab, "Iris") == "Iris 0 Loves blue 0% Saw violet Worth 183"
   expect throat_seen_by(tab, "Iris") == violet
-  expect card(tab, "Ruby") == "Ruby 0 Loves red 33% Saw black"
+  expect card(tab, "Ruby") == "Ruby 0 Loves red 33% Saw black Worth 200"
   expect throat_seen_by(tab, "Ruby") == black
   wait(100ms)
   flare(tab, 100ms)
-  expect card(tab, "Iris") == "Iris 0 Loves blue 33% Saw blue"
+  expect card(tab, "Iris") == "Iris 0 Loves blue 33% Saw blue Worth 183"
   expect throat_seen_by(tab, "Iris") == blue
 }
 

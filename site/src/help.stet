@@ -20,8 +20,13 @@ pub view Help(on.close) {
       <dt>"Admirers"</dt>
       <dd>
         "Each has a heart that rides her favorite color. Flare as it crosses her eye until she's "
-        "won. She gives {win_points + best_bonus} points, once, and showing her other colors first "
-        "wears that down to {win_points}. The lit dots on her portrait are her good dives."
+        "won. The lit dots on her portrait are her good dives."
+      </dd>
+      <dt>"Worth and marks"</dt>
+      <dd>
+        "Her portrait says what she's worth, which she gives once, when she's won. That starts at "
+        "{win_points + best_bonus} points, and showing her wrong colors wears it down as far as "
+        "{win_points}. Each wrong color leaves a mark, a cross in that color, for the rest of the day."
       </dd>
       <dt>"Rivals"</dt>
       <dd>

@@ -126,7 +126,10 @@ pub fn Portrait.see(edit self, sight: Sight) {
   :color(hue) = sight else return
   match @role {
     :admirer(favorite) if hue == favorite => @charm += 1
-    :admirer(_) => @wrong_ticks += 1
+    :admirer(_) => {
+      @wrong_ticks += 1
+      if not @marks.has(hue) { @marks.push(hue) }
+    }
     :rival => if not had_color { @alarms.push(hue) }
   }
 }

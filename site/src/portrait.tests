@@ -44,3 +44,16 @@ test "a rival is alerted once by each flash in which he sees color" {
   portrait.see(:color(:blue))
   expect portrait.points() == -200 and portrait.alarms == [:red, :blue]
 }
+
+test "a wrong hue leaves a mark on its first tick, before it has cost a point" {
+  var portrait = Portrait(:admirer(:gold))
+  for sight in [Sight.black, :leaves, :color(:gold)] { portrait.watch(sight, 9) }
+  expect portrait.marks.is_empty()
+  portrait.see(:color(:violet))
+  expect portrait.marks == [:violet] and portrait.worth() == 200
+
+  // A new hue still leaves one when there's no bonus left to lose.
+  portrait.watch(:color(:violet), 300)
+  portrait.see(:color(:red))
+  expect portrait.marks == [:violet, :red] and portrait.worth() == 100
+}

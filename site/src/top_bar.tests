@@ -7,7 +7,7 @@ test "opening the help pauses the day" {
   tab = start()
   tab.click("How to play")
   wait(1s)
-  expect tab.is_visible("One button")
+  expect tab.is_visible("One button") and tab.is_visible("Worth and marks")
   tab.press("escape")
   expect not tab.is_visible("One button") and tab.is_visible("Paused")
   expect tab.attribute(css(".daylight progress"), "value") == "0"
