@@ -1,7 +1,9 @@
-import test_tabs { BrowserTab, TestColor, css, open_tab, wait }
+import test_tabs { BrowserTab, TestColor, css, open_blank_tab, open_tab, wait }
 import ./day { Day }
 import ./gardens { gardens }
-import ./helpers { card, color_in_garden, color_in_portrait, flare, gold, green, orange, start }
+import ./helpers {
+  card, color_in_garden, color_in_portrait, flare, gold, green, marks, orange, start,
+}
 import ./news
 
 with test_tabs
@@ -156,4 +158,48 @@ test "every win and alarm of a day is announced once, in order, and a new day st
   tab.click("{gardens[index].name}, 0 stars")
   tab.click("Start")
   expect tab.texts(css("#news")).join("") == ""
+}
+
+const phone_windows = [(360, 640), (375, 667), (667, 375), (844, 390)]
+
+fn open_phone(garden: Str, width: Int, height: Int, has_touch: Bool = true) -> BrowserTab {
+  tab = open_blank_tab()
+  if has_touch { tab.add_touch_screen() }
+  tab.resize(width, height)
+  tab.visit("/")
+  tab.set_frame_rate(10)
+  wait(200ms)
+  tab.click("{garden}, 0 stars")
+  tab
+}
+
+fn expect_whole_game_in_window(tab: BrowserTab, width: Int, height: Int) {
+  parts = "#garden, .gauge, #flare, [aria-label=Pause], .score, .portrait"
+  expect_in_window(tab, parts, width, height)
+  expect tab.bounding_box(css("#garden")).width >= 340.0
+  expect not tab.overflows_horizontally(css("html, .gauge, #flare, .portrait, .facts"))
+  boxes = tab.bounding_boxes(css(parts))
+  for i, box in boxes { expect not boxes[..i].any(other => other.overlaps(box)) }
+}
+
+test "a phone shows all six portraits of The Long Day, with their marks, and again after a pause" {
+  set_time_limit(5m)
+  (width, height) = each(phone_windows)
+  tab = open_phone("The Long Day", width, height)
+  tab.click("Start")
+  expect tab.count(css(".portrait")) == 6
+  expect_whole_game_in_window(tab, width, height)
+
+  // These show Primrose every wrong hue, and alarm Rusty.
+  for gap in [4s, 100ms, 8400ms, 8300ms, 8200ms] {
+    wait(gap)
+    flare(tab, 100ms)
+  }
+
+  expect marks(tab, "Primrose") == ["red", "orange", "green", "blue", "violet"]
+  expect_whole_game_in_window(tab, width, height)
+  tab.click("Pause")
+  tab.scroll_by(css("#portrait-Ruby"), 0.0, 2000.0)
+  tab.click("Resume")
+  expect_whole_game_in_window(tab, width, height)
 }
