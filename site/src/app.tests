@@ -1,5 +1,6 @@
 import test_tabs { BrowserTab, TestColor, css, open_blank_tab, open_tab, wait }
 import ./day { Day }
+import ./garden { Garden }
 import ./gardens { gardens }
 import ./helpers {
   card, color_in_garden, color_in_portrait, flare, gold, green, marks, orange, start,
@@ -202,4 +203,59 @@ test "a phone shows all six portraits of The Long Day, with their marks, and aga
   tab.scroll_by(css("#portrait-Ruby"), 0.0, 2000.0)
   tab.click("Resume")
   expect_whole_game_in_window(tab, width, height)
+}
+
+test "on any phone, the whole game is in view whenever a day starts or resumes, in every garden" {
+  set_time_limit(10m)
+  (width, height) = each(phone_windows[..] + [(390, 664), (412, 780), (740, 360), (932, 430)])
+
+  // A touch screen gets larger buttons.
+  tab = open_phone("First Light", width, height, has_touch: each(true, false))
+  for garden in gardens {
+    tab.click("{garden.name}, 0 stars")
+    for button in ["Start", "Resume", "Start over"] {
+      tab.scroll_by(css(".score"), 0.0, 2000.0)
+      tab.click(button)
+      expect_whole_game_in_window(tab, width, height)
+      expect_portraits_to_be_whole(tab, garden)
+      tab.press("escape")
+    }
+  }
+}
+
+test "the longest name fits a phone's portrait, with five marks and then with her points" {
+  set_time_limit(5m)
+  (width, height) = each((360, 640), (667, 375))
+  tab = open_phone("The Neighbor", width, height)
+  tab.click("Start")
+  for (gap, length) in [(5900ms, 200ms), (100ms, 100ms), (8400ms, 100ms), (17100ms, 100ms)] {
+    wait(gap)
+    flare(tab, length)
+  }
+
+  expect marks(tab, "Clementine").size == 5
+  expect_whole_game_in_window(tab, width, height)
+  expect_portraits_to_be_whole(tab, gardens[1])
+  wait(7900ms)
+  flare(tab, 600ms)
+  expect tab.texts(css("#portrait-Clementine .points")) == ["+149"]
+  expect_whole_game_in_window(tab, width, height)
+  expect_portraits_to_be_whole(tab, gardens[1])
+}
+
+// Every portrait has its picture, name, points, worth and marks, with none over another or cut off.
+fn expect_portraits_to_be_whole(tab: BrowserTab, garden: Garden) {
+  waiting = garden.watchers.count(it => it.role != :rival) - tab.count(css(".portrait.won"))
+  cards = tab.bounding_boxes(css(".portrait"))
+  parts = tab.bounding_boxes(css(".portrait :is(canvas, h3, .points, .worth, .mark)"))
+  expect parts.size == 3 * garden.watchers.size + waiting + tab.count(css(".mark"))
+  for i, part in parts {
+    expect not parts[..i].any(other => other.overlaps(part))
+    expect cards.any(
+      card => card.x <= part.x
+        and part.x + part.width <= card.x + card.width
+        and card.y <= part.y
+        and part.y + part.height <= card.y + card.height
+    )
+  }
 }
