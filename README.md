@@ -94,8 +94,9 @@ are the controls, pausing, the clock, the announcements' words, the dots and sav
 - The day pauses when the window loses the focus or is hidden, and on Escape even if a tooltip is
   showing. A key that goes down before the results doesn't press their buttons.
 - Every win and alarm is announced once, in order. No real screen reader has been tried.
-- The garden and its controls are in view when a day starts or resumes, in windows as small as 320
-  by 568 and 568 by 320. On a phone, some or all of the portraits are below them.
+- When a day starts or resumes at 360 by 640, 375 by 667, 667 by 375 or 844 by 390, the garden, its
+  controls, Pause, the score and every portrait are in view together, and the garden is at least 340
+  pixels wide. In windows as small as 320 by 568 and 568 by 320, the garden and its controls still are.
 - Perfect timing earns three stars in every garden, and holding the button all day earns none. Every
   dot is checked by playing its dive.
 - A saved record that makes no sense is ignored, and the other gardens' are shown and kept. If the

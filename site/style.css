@@ -12,7 +12,7 @@
 }
 
 /* The garden is as large as will leave room for the bars above and below it. In a short window the
-   top bar scrolls away, but the garden and its controls always fit together. */
+   top bar may scroll away, but the garden and its controls always fit together. */
 .game {
   --with-both-bars: calc((100dvh - 9.5rem) * 1000 / 660);
   --with-controls: calc((100dvh - 5.5rem) * 1000 / 660);
@@ -305,7 +305,8 @@ progress::-moz-progress-bar { background: var(--fill); }
   .gallery:has(li:nth-child(6)) .legend { display: none; }
 }
 
-@media (max-width: 52rem) {
+/* A narrow window, or a phone that's held sideways. */
+@media (max-width: 52rem), (max-height: 30rem) and (min-aspect-ratio: 5/3) {
   .notice {
     grid-area: controls;
     place-self: stretch;
@@ -337,4 +338,58 @@ progress::-moz-progress-bar { background: var(--fill); }
   .facts h3, .points { font-size: 0.8125rem; }
   .forecast { gap: 2px; }
   .forecast i { width: 5px; height: 5px; }
+}
+
+/* On a phone the whole game fits the window, so that there's nothing to scroll during a day. */
+@media (max-width: 52rem) and (max-height: 52rem), (max-height: 30rem) and (min-aspect-ratio: 5/3) {
+  .game { gap: 0.375rem; padding: 0.375rem; }
+  .game > header { gap: 0.125rem; }
+  h1 { font-size: 1.25rem; }
+  nav button { height: 2rem; min-height: 0; padding: 0.125rem 0; }
+  .tools button { height: 2.25rem; min-height: 0; }
+  .controls { grid-template-columns: minmax(5rem, 1fr) minmax(0, 2fr) minmax(5rem, 1fr); gap: 0.5rem; }
+  .gauge { font-size: 0.75rem; }
+  #flare { grid-area: auto; height: 3.25rem; padding: 0; font-size: 1rem; white-space: normal; }
+  .gallery { container-type: inline-size; }
+  .gallery > header { margin-bottom: 0.125rem; line-height: 1.1; }
+  .gallery h2, .score b { font-size: 1.125rem; }
+  .gallery:has(li:nth-child(5)) .legend { display: none; }
+
+  /* Two fit across 360 pixels even beside a scroll bar, which would otherwise never go away. */
+  .gallery ul { grid-template-columns: repeat(auto-fill, minmax(10.25rem, 1fr)); gap: 0.25rem; }
+  .portrait { gap: 0.125rem; padding: 0.125rem 0.3rem 0 0; }
+  .facts { padding-bottom: 0.25rem; }
+  .strip { height: 0.375rem; margin-top: 0.125rem; }
+
+  /* A portrait that's too narrow for a picture beside its facts has it beside the name. */
+  @container (width < 20.75rem) {
+    .gallery ul { grid-template-columns: repeat(auto-fill, minmax(7.75rem, 1fr)); gap: 0.125rem; }
+    .portrait { display: grid; align-items: start; gap: 0; padding: 0 0.25rem; }
+    .portrait > * { grid-area: 1 / 1; }
+    .portrait canvas { align-self: start; width: 2.8rem; margin-left: -0.25rem; }
+    .facts > hgroup {
+      flex-direction: column;
+      align-items: end;
+      justify-content: center;
+      gap: 0;
+      height: 2rem;
+    }
+  }
+}
+
+/* Held sideways, the garden and its controls have the whole height, and all else goes beside them.
+   The garden gives up some of its width to make room for two portraits in a row. */
+@media (max-height: 30rem) and (min-aspect-ratio: 5/3) {
+  .game {
+    --garden: clamp((100dvh - 8rem) * 1000 / 660, 100vw - 18.25rem, var(--with-controls));
+    grid-template:
+      "stage top" min-content
+      "stage portraits" auto
+      "controls portraits" 1fr / var(--garden) minmax(0, 1fr);
+  }
+
+  h1 { font-size: 1rem; }
+  nav { gap: 0.2rem; }
+  .stage { width: 100%; }
+  .notice:not(.welcome) { grid-area: stage / stage / controls / controls; place-self: center; }
 }

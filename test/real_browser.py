@@ -48,6 +48,8 @@ window.playFrames = async count => {
 };
 """
 
+PHONES = [(360, 640), (375, 667), (667, 375), (844, 390)]
+
 
 class Browser:
     """Speaks the DevTools protocol, which Chromium reads from file 3 and writes to file 4."""
@@ -97,6 +99,10 @@ class Browser:
     def click(self, label):
         self.wait_for(f"""(button => (button?.click(), !!button))([...document.querySelectorAll("button")]
             .find(button => (button.ariaLabel ?? button.textContent) == "{label}"))""")
+
+    def resize(self, width, height, pixel_ratio=1):
+        self.call("Emulation.setDeviceMetricsOverride",
+                  width=width, height=height, deviceScaleFactor=pixel_ratio, mobile=False)
 
     def start_day(self, garden):
         self.click(f"{garden}, 0 stars")
@@ -165,6 +171,15 @@ def check_that_a_win_chimes_and_an_alarm_scolds(browser):
         assert (ringing, rasping) == expected, f"{news!r} came with {ringing} notes and {rasping} rasps"
 
 
+def check_that_a_scroll_bar_goes_when_the_day_starts(browser):
+    # The welcome may need one, which takes some of the width. A page test's window has none.
+    for width, height in PHONES:
+        browser.resize(width, height)
+        browser.start_day("The Long Day")
+        page = browser.value("(page => [page.clientWidth, page.scrollHeight])(document.documentElement)")
+        assert page == [width, height], f"in a window of {width} by {height}, the page was {page}"
+
+
 class QuietFiles(http.server.SimpleHTTPRequestHandler):
     def log_message(self, *_):
         pass
@@ -189,6 +204,7 @@ def main():
             check_that_a_flash_hums_unless_muted(browser)
             browser.open(address, STEPPER + EAR)
             check_that_a_win_chimes_and_an_alarm_scolds(browser)
+            check_that_a_scroll_bar_goes_when_the_day_starts(browser)
         finally:
             browser.close()
 

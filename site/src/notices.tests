@@ -126,7 +126,8 @@ test "whenever a key goes down before the results, it does nothing but flare" {
   tab = start(garden: "The Neighbor")
 
   // This window is short enough to scroll.
-  tab.resize(500, 700)
+  tab.resize(500, 600)
+  expect tab.bounding_box(css("main")).height > 600.0
   tab.focus(focus)
   top = tab.bounding_box(css("#garden")).y
   alarm_rufus_three_times(tab)
