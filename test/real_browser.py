@@ -1,5 +1,5 @@
 #!/usr/bin/env python3
-"""Plays the built page in Chromium, for what a page test can't show: real frames, and sound."""
+"""Plays the built page in Chromium, for what a page test can't show: real frames, sound, and type."""
 import functools, http.server, json, os, shutil, signal, subprocess, tempfile, threading, time
 
 # This runs before the page does. Its frame loop is therefore the first, and sees what the frame
@@ -45,6 +45,51 @@ window.playFrames = async count => {
     for (const wake of waiting.splice(0)) wake(now);
     await new Promise(done => setTimeout(done));
   }
+};
+"""
+
+# Keeps the words and the hearts that are painted in the garden, in the screen's own pixels.
+RULER = """
+window.words = [];
+window.hearts = [];
+const painter = CanvasRenderingContext2D.prototype, { fill, fillText } = painter;
+const onScreen = pen => new DOMMatrix()
+  .scale(pen.canvas.getBoundingClientRect().width / pen.canvas.width).multiply(pen.getTransform());
+
+painter.fillText = function (text, x, y) {
+  if (this.canvas.id == "garden") {
+    const screen = onScreen(this), ink = this.measureText(text);
+    const from = screen.transformPoint({ x: x - ink.actualBoundingBoxLeft, y: y - ink.actualBoundingBoxAscent });
+    const to = screen.transformPoint({ x: x + ink.actualBoundingBoxRight, y: y + ink.actualBoundingBoxDescent });
+    const size = screen.a * this.font.match(/([0-9.]+)px/)[1];
+    words.push({ text, size, left: from.x, top: from.y, right: to.x, bottom: to.y });
+  }
+
+  return fillText.apply(this, arguments);
+};
+
+// A heart's outline is 18.4 wide.
+window.Path2D = class extends Path2D {
+  constructor(outline) { super(outline).isHeart = outline.startsWith("M0 9C-16-1-8-14"); }
+};
+
+painter.fill = function (path) {
+  if (path?.isHeart) hearts.push((screen => [screen.e, screen.f, 18.4 * screen.a])(onScreen(this)));
+  return fill.apply(this, arguments);
+};
+
+// Whether every pixel around a word is a blend of its lightest and its darkest, with no third color.
+window.isOnPlainGround = ({ left, top, right, bottom }) => {
+  const canvas = document.getElementById("garden"), scale = canvas.width / canvas.clientWidth;
+  const box = [left, top, right - left, bottom - top].map(length => Math.round(length * scale));
+  const data = canvas.getContext("2d").getImageData(...box).data;
+  const pixels = Array.from({ length: data.length / 4 }, (_, i) => data.slice(4 * i, 4 * i + 3));
+  pixels.sort((a, b) => a[1] - b[1]);
+  const dark = pixels[0], light = pixels.at(-1);
+  return pixels.every(pixel => [0, 2].every(channel => {
+    const blend = (pixel[1] - dark[1]) / (light[1] - dark[1]);
+    return Math.abs(dark[channel] + blend * (light[channel] - dark[channel]) - pixel[channel]) <= 6;
+  }));
 };
 """
 
@@ -180,6 +225,27 @@ def check_that_a_scroll_bar_goes_when_the_day_starts(browser):
         assert page == [width, height], f"in a window of {width} by {height}, the page was {page}"
 
 
+def measure_garden(browser):
+    """Returns the names, those that were ever on plain ground, and the widths of the aiming hearts."""
+    clear, frames = set(), []
+    for _ in range(4):
+        browser.value("playFrames(4).then(() => (words = [], hearts = [], playFrames(1)))")
+        clear |= set(browser.value("words.filter(isOnPlainGround).map(word => word.text)"))
+        frames.append({tuple(heart) for heart in browser.value("hearts")})
+
+    # The hearts that never move are the admirers' badges.
+    aiming = set.union(*frames) - set.intersection(*frames)
+    return browser.value("words"), clear, [width for _, _, width in aiming]
+
+
+def check_that_a_phone_can_read_the_long_day(browser):
+    browser.resize(375, 667)
+    browser.start_day("The Long Day")
+    names, clear, hearts = measure_garden(browser)
+    found = (min(name["size"] for name in names), clear >= {"Viola", "Rusty"}, min(hearts))
+    assert found[0] >= 10 and found[1] and found[2] >= 10, found
+
+
 class QuietFiles(http.server.SimpleHTTPRequestHandler):
     def log_message(self, *_):
         pass
@@ -202,9 +268,10 @@ def main():
             browser.open(address, FRAME_SPY + EAR)
             check_that_the_canvas_keeps_up(browser)
             check_that_a_flash_hums_unless_muted(browser)
-            browser.open(address, STEPPER + EAR)
+            browser.open(address, STEPPER + EAR + RULER)
             check_that_a_win_chimes_and_an_alarm_scolds(browser)
             check_that_a_scroll_bar_goes_when_the_day_starts(browser)
+            check_that_a_phone_can_read_the_long_day(browser)
         finally:
             browser.close()
 
