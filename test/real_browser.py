@@ -1,6 +1,6 @@
 #!/usr/bin/env python3
 """Plays the built page in Chromium, for what a page test can't show: real frames, sound, and type."""
-import functools, http.server, json, os, shutil, signal, subprocess, tempfile, threading, time
+import functools, http.server, itertools, json, os, shutil, signal, subprocess, tempfile, threading, time
 
 # This runs before the page does. Its frame loop is therefore the first, and sees what the frame
 # before it left on the screen. Where the sun is painted tells the beat that the canvas shows.
@@ -238,12 +238,32 @@ def measure_garden(browser):
     return browser.value("words"), clear, [width for _, _, width in aiming]
 
 
-def check_that_a_phone_can_read_the_long_day(browser):
-    browser.resize(375, 667)
-    browser.start_day("The Long Day")
-    names, clear, hearts = measure_garden(browser)
-    found = (min(name["size"] for name in names), clear >= {"Viola", "Rusty"}, min(hearts))
-    assert found[0] >= 10 and found[1] and found[2] >= 10, found
+def overlap(a, b):
+    return a["left"] < b["right"] and b["left"] < a["right"] and a["top"] < b["bottom"] and b["top"] < a["bottom"]
+
+
+def check_that_every_garden_can_be_read(browser):
+    texts = '[...document.querySelectorAll("{}")].map(element => element.{})'
+    gardens = browser.value(texts.format("nav button", "dataset.tip"))
+    assert len(gardens) == 6
+    windows = [(*phone, 2) for phone in PHONES] + [(360, 640, 1), (568, 320, 1), (1280, 720, 1)]
+    for window, garden in itertools.product(windows, gardens):
+        browser.resize(*window)
+        browser.start_day(garden)
+        names, clear, hearts = measure_garden(browser)
+        where = f"in {garden} at {window}"
+        assert [name["text"] for name in names] == browser.value(texts.format("h3", "textContent")), where
+        width = browser.value('document.getElementById("garden").clientWidth')
+        for name in names:
+            assert name["size"] >= 10, f"{where}, {name} is too small"
+            assert name["text"] in clear, f"{where}, something shows through {name} or covers it"
+            assert 0 <= name["left"] and name["right"] <= width, f"{where}, {name} is cut off"
+            assert 0 <= name["top"] and name["bottom"] <= 0.66 * width, f"{where}, {name} is cut off"
+
+        for a, b in itertools.combinations(names, 2):
+            assert not overlap(a, b), f"{where}, {a} runs into {b}"
+
+        assert min(hearts) >= 10, f"{where}, an aiming heart is {min(hearts)} across"
 
 
 class QuietFiles(http.server.SimpleHTTPRequestHandler):
@@ -257,7 +277,7 @@ def give_up(*_):
 
 def main():
     signal.signal(signal.SIGALRM, give_up)
-    signal.alarm(180)
+    signal.alarm(300)
     files = functools.partial(QuietFiles, directory=os.environ["SITE"])
     server = http.server.ThreadingHTTPServer(("127.0.0.1", 0), files)
     threading.Thread(target=server.serve_forever, daemon=True).start()
@@ -271,7 +291,7 @@ def main():
             browser.open(address, STEPPER + EAR + RULER)
             check_that_a_win_chimes_and_an_alarm_scolds(browser)
             check_that_a_scroll_bar_goes_when_the_day_starts(browser)
-            check_that_a_phone_can_read_the_long_day(browser)
+            check_that_every_garden_can_be_read(browser)
         finally:
             browser.close()
 
