@@ -105,6 +105,9 @@ are the controls, pausing, the clock, the announcements' words, the dots and sav
 - test/real_browser.py plays the built page on Chromium's own frames. It checks that the canvas is
   never a frame behind the rules, and that a flash makes a sound unless it's muted. It then plays to
   the tick, and hears a win ring and an alarm rasp.
+- That script also measures every garden in those four phone windows. Names are in type of at least
+  10 pixels, each on a plate that's clear of the flowers and the other names, and aiming hearts are at
+  least 10 pixels across. Both shrink again once the garden is under 288 pixels wide.
 
 Nothing checks the scenery, or the pitch of the notes.
 

@@ -1,16 +1,18 @@
 // The watchers on their perches, each with a sign of what she wants or what he saw.
 import browser
 import math { pi, tau }
-import ../garden { Watcher }
+import ../garden { Bough, Watcher }
 import ../hues { color_of }
 import ../plane { Vector, width }
 import ../portrait { Portrait, charm_to_win }
 import ./birds
 import ./brush { Pen, rgb }
 
+const name_size = 14
+
 pub fn paint(pen: Pen, watcher: Watcher, portrait: Portrait) {
   eye = watcher.perch.vector()
-  facing = if watcher.perch.x <= width / 2 { 1.0 } else { -1.0 }
+  facing = facing_of(watcher)
   if portrait.seen is some(:color(hue)) and is_stirred(portrait) {
     brush.glow(pen, eye + Vector(0.0, 12.0), 80.0, rgb(color_of(hue)), 0.75)
   }
@@ -21,7 +23,35 @@ pub fn paint(pen: Pen, watcher: Watcher, portrait: Portrait) {
   })
 
   badge(pen, eye + Vector(-38.0 * facing, -22.0), portrait)
-  brush.label(pen, watcher.name, eye + Vector(12.0 * facing, 72.0), 14, "#f7eedd")
+}
+
+fn facing_of(watcher: Watcher) -> F64 {
+  if watcher.perch.x <= width / 2 { 1.0 } else { -1.0 }
+}
+
+// A name is on a solid plate, so that no flower shows through it.
+pub fn paint_name(pen: Pen, watcher: Watcher, boughs: [Bough], zoom: F64) {
+  half = Vector(brush.label_width(pen, watcher.name, name_size) / 2.0 + 4.0, 9.0)
+  brush.placed(pen, plate_center(watcher, boughs, half * zoom), 0.0, zoom, () => {
+    pen.fill_style = "#0a191e"
+    pen.begin_path()
+    pen.round_rect(-half.x, -half.y, 2.0 * half.x, 2.0 * half.y, 5.0)
+    pen.fill()
+    brush.label(pen, watcher.name, Vector {}, name_size, "#f7eedd")
+  })
+}
+
+// The plate hangs below the perch, or goes in front of the bird if it would hide any leaves there.
+fn plate_center(watcher: Watcher, boughs: [Bough], half: Vector) -> Vector {
+  (eye, facing) = (watcher.perch.vector(), facing_of(watcher))
+  below = eye + Vector(12.0 * facing, 63.0 + half.y)
+  hides_leaves = boughs.any(bough => {
+    apart = bough.center.vector() - below
+    across = max(0.0, apart.x.abs() - half.x - F64(bough.sway))
+    Vector(across, max(0.0, apart.y.abs() - half.y)).length() < F64(bough.radius)
+  })
+
+  if hides_leaves { eye + Vector((24.0 + half.x) * facing, 22.0) } else { below }
 }
 
 pub fn is_stirred(portrait: Portrait) -> Bool {

@@ -82,9 +82,16 @@ pub fn leaf(pen: Pen, stalk: Vector, radians: F64, length: F64, color: Rgb) {
   })
 }
 
+fn set_font(pen: Pen, size: Int) { pen.font = "600 {size}px system-ui, sans-serif" }
+
+pub fn label_width(pen: Pen, words: Str, size: Int) -> F64 {
+  set_font(pen, size)
+  pen.measure_text(words).width
+}
+
 // The dark edge keeps the words readable on sky and leaves alike.
 pub fn label(pen: Pen, words: Str, center: Vector, size: Int, color: Str) {
-  pen.font = "600 {size}px system-ui, sans-serif"
+  set_font(pen, size)
   pen.text_align = :center
   pen.text_baseline = :middle
   pen.line_join = :round

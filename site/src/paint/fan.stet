@@ -88,7 +88,7 @@ fn blaze(pen: Pen, throat: Vector, band: Band) {
 
 // Each admirer's heart rides her own band, as far out as she is, so it meets her when that band
 // does.
-pub fn hearts(pen: Pen, day: Day, scene: Scene, bands: [Band]) {
+pub fn hearts(pen: Pen, day: Day, scene: Scene, bands: [Band], zoom: F64) {
   throat = scene.bird.position
   for i, watcher in day.garden.watchers {
     if day.portraits[i].is_won() or scene.sight_from(watcher.perch) == :leaves { continue }
@@ -99,9 +99,9 @@ pub fn hearts(pen: Pen, day: Day, scene: Scene, bands: [Band]) {
       (from, to) = (to_radians(band.from), to_radians(band.to))
       middle = throat + Vector.polar((from + to) / 2.0, distance)
       brush.arc(pen, throat, distance, from, to, 7.0, "#0a191ecc")
-      birds.heart(pen, middle, 12.5, "#0a191ecc")
+      birds.heart(pen, middle, 12.5 * zoom, "#0a191ecc")
       brush.arc(pen, throat, distance, from, to, 3.5, color)
-      birds.heart(pen, middle, 9.5, color)
+      birds.heart(pen, middle, 9.5 * zoom, color)
     }
   }
 }

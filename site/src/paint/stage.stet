@@ -13,6 +13,12 @@ import ./plants
 import ./scenery
 import ./sky
 
+// In a garden that's fewer pixels across than this, the names and the aiming hearts stop shrinking.
+const readable_width = 720.0
+
+// Any larger, and a name would run off the edge. That's reached at 288 pixels.
+const most_zoom = 2.5
+
 // What never moves is painted once for each garden, on a canvas of its own.
 pub fn paint_backdrop(pen: Pen, day: Day) {
   fit(pen)
@@ -35,7 +41,9 @@ pub fn paint(pen: Pen, backdrop: HTMLCanvasElement, day: Day, effects: Effects) 
   sky.paint_sun(pen, scene.sun)
   for i, bough in day.garden.boughs { plants.bough(pen, bough, scene.clumps[i]) }
   for watcher in day.garden.watchers { plants.perch(pen, watcher.perch) }
-  fan.hearts(pen, day, scene, bands)
+  zoom = (readable_width / F64(pen.canvas.client_width)).clamp(1.0, most_zoom)
+  for watcher in day.garden.watchers { audience.paint_name(pen, watcher, day.garden.boughs, zoom) }
+  fan.hearts(pen, day, scene, bands, zoom)
   for i, watcher in day.garden.watchers { audience.paint(pen, watcher, day.portraits[i]) }
   birds.flyer(pen, scene.bird, day.beat, day.is_flaring, bands.map(band => band.hue))
   effects.paint_bursts(pen)
