@@ -96,7 +96,8 @@ are the controls, pausing, the clock, the announcements' words, the dots and sav
 - Every win and alarm is announced once, in order. No real screen reader has been tried.
 - When a day starts or resumes at 360 by 640, 375 by 667, 667 by 375 or 844 by 390, the garden, its
   controls, Pause, the score and every portrait are in view together, and the garden is at least 340
-  pixels wide. In windows as small as 320 by 568 and 568 by 320, the garden and its controls still are.
+  pixels wide. In windows as small as 320 by 568 and 568 by 320, the garden and its controls are still
+  in view, but some portraits may be below the window.
 - Perfect timing earns three stars in every garden, and holding the button all day earns none. Every
   dot is checked by playing its dive.
 - A saved record that makes no sense is ignored, and the other gardens' are shown and kept. If the
@@ -108,6 +109,7 @@ are the controls, pausing, the clock, the announcements' words, the dots and sav
 - That script also measures every garden in those four phone windows. Names are in type of at least
   10 pixels, each on a plate that's clear of the flowers and the other names, and aiming hearts are at
   least 10 pixels across. Both shrink again once the garden is under 288 pixels wide.
+- A name goes below its perch, or in front of the bird if it would hide a clump of leaves there.
 
 Nothing checks the scenery, or the pitch of the notes.
 

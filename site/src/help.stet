@@ -26,7 +26,8 @@ pub view Help(on.close) {
       <dd>
         "Her portrait says what she's worth, which she gives once, when she's won. That starts at "
         "{win_points + best_bonus} points, and showing her wrong colors wears it down as far as "
-        "{win_points}. Each wrong color leaves a mark, a cross in that color, for the rest of the day."
+        "{win_points}. Each wrong color leaves a mark, a cross in that color, for the rest of the "
+        "day."
       </dd>
       <dt>"Rivals"</dt>
       <dd>
