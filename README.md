@@ -2,7 +2,8 @@
 
 A one-button game on a canvas. A hummingbird flies his display dives while the sun crosses a garden.
 Flare his throat at the instant when it sends an admirer her favorite color, and sends nothing to a
-rival. There are six gardens, with three stars to earn in each.
+rival. There are six gardens, with three stars to earn in each, and seasons of seven more that the
+game makes up.
 
 It's written in Stet, whose pages are experimental, and has only been tried in Chromium.
 
@@ -24,7 +25,8 @@ Hold Space, the big button or the garden itself to flare. Escape pauses.
   them.
 - Each flash in which a rival sees any color costs 100 points, and the third alarm ends the day. If
   the last admirer is won at that same instant, the day counts as won.
-- Flaring slows time to a quarter. He has three seconds of energy, and each new dive restores one.
+- Flaring slows time to a quarter. He has three seconds of energy. In the six gardens, each new dive
+  restores one.
 - The sun shifts the colors, so the lit dots on a portrait mark the dives that are enough by
   themselves to win her with no alarm. A dive that gives only part of her color stays dark, even when
   that part is all she still needs.
@@ -34,6 +36,45 @@ A portrait shows the last color of the latest flash, or black or leaves if there
 strip shows all of that flash. An admirer who's won keeps the flash that won her, whatever she sees
 later, and a rival keeps a mark for each alarm. Leaves block only the view, and never shade him from
 the sun.
+
+## Seasons
+
+A season is seven days in a row, on one store of energy. The Season button offers today's local date
+as its number, and takes any whole number from 1 to 99999999. Spaces around it and zeros before it
+are ignored, and a sign, a comma or a point is refused. The number alone decides the gardens, which
+have four dives each.
+
+| Days | Admirers | Rivals | Clumps of leaves |
+|-|-|-|-|
+| 1 and 2 | 3 | 1 | 1 |
+| 3 to 5 | 3 | 2 | 2 |
+| 6 and 7 | 4 | 2 | 2, swaying |
+
+- Every garden is fair. Each admirer has at least two lit dots, and an unbroken half second in which
+  she sees her hue and no rival sees color. Some admirer's first dot is lit, and every rival can be
+  alarmed. No two birds share a name, and no two admirers a hue.
+- Each day waits for Start, with no demonstration.
+- He begins with three seconds of energy, and dives restore none. What's left carries over, and each
+  night adds two seconds, up to full.
+- When it runs out he's worn out, and the day is lost at once. On one tick, the last win comes first,
+  then a third alarm, then being worn out, then sunset.
+- A won day leads to the next. A lost day, or the seventh, ends the season. Starting over or playing
+  again goes back to day 1.
+- Choosing a garden, pressing Season or reloading abandons the season without asking, and saves
+  nothing. In one of the six gardens, pressing Season only pauses the day, until a season is begun.
+- The total adds up every day so far, including the one being played, and a lost one that's below
+  zero. At the end there's a row for each day, and choosing one shows that day as it ended.
+- A season is saved on the tick that it ends, if it's the best for its number: most days won, and then
+  most points. That includes a season with no days won. Seasons never change the six gardens' records.
+- A saved season is ignored by itself if it's malformed, isn't under a season's number, or has days
+  outside 0 to 7. So is one with more points than its days' admirers could give, or fewer than four
+  alarms a day would leave. It's dropped at the next save.
+
+These must always hold:
+
+- Every garden of every season can be won with no alarm, on two seconds of energy.
+- A number always gives the same gardens, whatever the player does.
+- The season's total is always exactly the points on its days' portraits.
 
 ## The rules that it keeps
 
