@@ -19,11 +19,15 @@ pub const most_alarms = 3
 // The third star needs this many points for each admirer.
 const fine_points = 170
 
-pub type Ending = courted | chased_off | sunset
+// In a season he lives on one store of energy, which dives don't restore.
+pub type Supply = each_dive | one_store
+
+pub type Ending = courted | chased_off | worn_out | sunset
 
 pub type Day {
   pub readonly garden: Garden,
   pub readonly portraits: List<Portrait>,
+  pub readonly supply: Supply = :each_dive,
   pub readonly beat: Int = 0,
   pub readonly energy: Int = full_energy,
   pub readonly is_flaring: Bool = false,
@@ -32,14 +36,15 @@ pub type Day {
   claim @portraits.size == @garden.watchers.size
   claim every i, watcher in @garden.watchers { @portraits[i].role == watcher.role }
 
-pub fn Day.new(garden: Garden) -> Day {
-  claim identical(result.garden, garden)
-  claim (result.beat, result.energy, result.is_flaring) == (0, 720, false)
+pub fn Day.new(garden: Garden, supply: Supply = :each_dive, energy: Int = full_energy) -> Day {
+  require 0 <= energy <= full_energy
+  claim identical(result.garden, garden) and result.supply == supply
+  claim (result.beat, result.energy, result.is_flaring) == (0, energy, false)
   claim every portrait in result.portraits { portrait.points() == 0 and portrait.seen is none }
   claim every portrait in result.portraits { portrait.charm == 0 and portrait.wrong_ticks == 0 }
   claim every portrait in result.portraits { portrait.worth() == 200 and portrait.marks.is_empty() }
 
-  Day { garden, portraits: garden.watchers.map(watcher => Portrait(watcher.role)) }
+  Day { garden, supply, energy, portraits: garden.watchers.map(watcher => Portrait(watcher.role)) }
 }
 
 pub fn Day.scene(self) -> Scene { @garden.scene_at(@beat) }
@@ -70,15 +75,21 @@ spec fn gift(portrait: Portrait) -> Int {
 pub fn Day.alarm_count(self) -> Int { @portraits.sum(portrait => portrait.alarms.size) }
 
 pub fn Day.ending(self) -> Ending? {
-  // Winning the last admirer wins the day, even at the instant of a third alarm or of sunset.
+  // Winning the last admirer wins the day, whatever else happens at that instant.
   spec has_won = every portrait in @portraits { portrait.role == :rival or portrait.is_won() }
   spec alarms = @portraits.sum(portrait => portrait.alarms.size)
   claim (result == :courted) == has_won
   claim (result == :chased_off) == (not has_won and alarms >= 3)
-  claim (result is none) == (not has_won and alarms < 3 and @beat < @garden.dives * 7680)
+
+  // Only in a season does running out of energy end the day, and there it comes before sunset.
+  spec is_spent = @supply == :one_store and @energy == 0
+  claim (result == :worn_out) == (not has_won and alarms < 3 and is_spent)
+  claim (result is none)
+    == (not has_won and alarms < 3 and not is_spent and @beat < @garden.dives * 7680)
 
   if not @portraits.any(portrait => portrait.is_waiting()) { return :courted }
   if @alarm_count() >= most_alarms { return :chased_off }
+  if @supply == :one_store and @energy == 0 { return :worn_out }
   if @beat >= @garden.sunset() { return :sunset }
   none
 }
@@ -111,10 +122,14 @@ pub fn Day.stars(self) -> Int {
 
 pub fn Day.tick(edit self, is_held: Bool) {
   spec was_over = old @ending() is not none
-  claim identical(@garden, old @garden)
+  claim identical(@garden, old @garden) and @supply == old @supply
   claim if was_over { identical(self, old self) }
   claim if not was_over { @is_flaring == (is_held and old @energy > 0) }
-  claim if not was_over {
+  claim if not was_over and @supply == :one_store {
+    @energy == old @energy - if @is_flaring { 1 } else { 0 }
+  }
+
+  claim if not was_over and @supply == :each_dive {
     @energy == min(
       full_energy,
       old @energy - (if @is_flaring { 1 } else { 0 }) + (@dive() - old @dive()) * energy_per_dive,
@@ -158,7 +173,10 @@ pub fn Day.tick(edit self, is_held: Bool) {
   @is_flaring = is_held and @energy > 0
   @beat += if @is_flaring { flaring_pace } else { cruising_pace }
   if @is_flaring { @energy -= 1 }
-  if @dive() > last_dive { @energy = min(full_energy, @energy + energy_per_dive) }
+  if @supply == :each_dive and @dive() > last_dive {
+    @energy = min(full_energy, @energy + energy_per_dive)
+  }
+
   if not @is_flaring { return }
 
   scene = @scene()

@@ -107,3 +107,37 @@ test "a score that just meets the goal earns the third star, and a point less do
   expect (day.score(), day.fine_score()) == (score, 170)
   expect day.goals() == [true, true, is_fine]
 }
+
+fn Day.on_one_store(self, energy: Int) -> Day { Day(@garden, supply: :one_store, energy: energy) }
+
+test "on one store, no dive restores any energy, and the day is lost on the tick that it runs out" {
+  var day = hopeless_day().on_one_store(720)
+  day.run(719, true)
+  while day.dive() < 3 { day.tick(false) }
+  expect day.energy == 1 and day.ending() is none
+  day.tick(true)
+  expect day.energy == 0 and day.ending() == :worn_out and day.stars() == 0
+}
+
+test "the last win beats being worn out on the same tick" {
+  (energy, ending) = each((72, Ending.courted), (71, Ending.worn_out))
+  var day = day_with([(:admirer(:orange), open_perch)]).on_one_store(energy)
+  day.wait_for(:color(:orange))
+  day.run(72, true)
+  expect day.energy == 0 and day.ending() == ending
+}
+
+test "a third alarm beats being worn out on the same tick" {
+  var day = hopeless_day().on_one_store(3)
+  day.wait_for(:color(:orange))
+  for is_held in [true, false, true, false, true] { day.tick(is_held) }
+  expect day.energy == 0 and day.ending() == :chased_off
+}
+
+test "being worn out beats sunset on the same tick" {
+  (energy, ending) = each((4, Ending.worn_out), (5, Ending.sunset))
+  var day = hopeless_day().on_one_store(energy)
+  day.run(4 * 1920 - 1, false)
+  day.run(4, true)
+  expect day.beat == day.garden.sunset() and day.ending() == ending
+}

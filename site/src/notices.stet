@@ -36,6 +36,7 @@ view Pause() {
 table headline(ending: Ending) -> Str {
   :courted    => "Every heart is yours"
   :chased_off => "Chased out of the garden"
+  :worn_out   => "He's worn out"
   :sunset     => "The day is over"
 }
 
