@@ -1,11 +1,9 @@
 // Looks ahead through a day, to hint at good dives and to play a demonstration.
-import ./day { Day, flaring_pace }
+import ./day { Day, cruising_pace, flaring_pace }
 import ./flight { beats_per_dive }
 import ./garden { Garden, Watcher }
 import ./portrait { charm_to_win }
 import ./scene { Scene }
-
-const beats_per_sample = 8
 
 // Whether a flash would show this watcher her favorite hue, and show no color to any rival.
 fn is_opening(garden: Garden, scene: Scene, watcher: Watcher) -> Bool {
@@ -18,14 +16,22 @@ fn is_opening(garden: Garden, scene: Scene, watcher: Watcher) -> Bool {
 
 // For each dive, whether its openings add up to enough to win this watcher.
 pub fn good_dives(garden: Garden, watcher: Watcher) -> List<Bool> {
-  List.filled_by(garden.dives, dive => {
-    var open_beats = 0
-    for beat in dive * beats_per_dive..(dive + 1) * beats_per_dive by beats_per_sample {
-      if is_opening(garden, garden.scene_at(beat), watcher) { open_beats += beats_per_sample }
-    }
+  List.filled_by(garden.dives, dive => is_good_dive(garden, watcher, dive))
+}
 
-    open_beats >= charm_to_win * flaring_pace
-  })
+// This steps through the dive as the ticks of a day would, since a close call can turn on one.
+fn is_good_dive(garden: Garden, watcher: Watcher, dive: Int) -> Bool {
+  var beat = dive * beats_per_dive, charm = 0
+  while beat < (dive + 1) * beats_per_dive and charm < charm_to_win {
+    if is_opening(garden, garden.scene_at(beat + flaring_pace), watcher) {
+      beat += flaring_pace
+      charm += 1
+    } else {
+      beat += cruising_pace
+    }
+  }
+
+  charm == charm_to_win
 }
 
 // Whether a player with perfect timing would hold the button for the next tick.

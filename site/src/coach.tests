@@ -1,4 +1,6 @@
 import ./gardens { gardens }
+import ./optics { Hue }
+import ./plane { Spot }
 
 // Plays a day in which he courts one admirer on one dive, with perfect timing and no alarms.
 fn can_win_unseen(garden: Garden, index: Int, dive: Int) -> Bool {
@@ -23,4 +25,13 @@ test "a dive is marked good just when she can be won on it alone, with no alarm"
     expect good_dives(garden, watcher)
       == List.filled_by(garden.dives, dive => can_win_unseen(garden, index, dive))
   }
+}
+
+// A made-up garden can put her where a dive gives her color for just enough ticks, or just too few.
+test "the dots are right wherever she perches, even when it's a close call" {
+  set_time_limit(2m)
+  perch = Spot(100, each(240, 280, 320, 390, 520))
+  admirer = Watcher { name: "", role: :admirer(each(Hue.all)), perch }
+  garden = Garden { ..gardens[0], dives: 4, watchers: [admirer] }
+  expect good_dives(garden, admirer) == List.filled_by(4, dive => can_win_unseen(garden, 0, dive))
 }
