@@ -6,7 +6,7 @@ import ./portrait { charm_to_win }
 import ./scene { Scene }
 
 // Whether a flash would show this watcher her favorite hue, and show no color to any rival.
-fn is_opening(garden: Garden, scene: Scene, watcher: Watcher) -> Bool {
+pub fn is_opening(garden: Garden, scene: Scene, watcher: Watcher) -> Bool {
   :admirer(favorite) = watcher.role else return false
   scene.sight_from(watcher.perch) == :color(favorite)
     and not garden.watchers.any(
