@@ -3,7 +3,8 @@ import browser
 import math { pi, tau }
 import ../garden { Bough, Watcher }
 import ../hues { color_of }
-import ../plane { Vector, width }
+import ../layout { facing_of }
+import ../plane { Vector }
 import ../portrait { Portrait, charm_to_win }
 import ./birds
 import ./brush { Pen, rgb }
@@ -12,7 +13,7 @@ const name_size = 14
 
 pub fn paint(pen: Pen, watcher: Watcher, portrait: Portrait) {
   eye = watcher.perch.vector()
-  facing = facing_of(watcher)
+  facing = F64(facing_of(watcher))
   if portrait.seen is some(:color(hue)) and is_stirred(portrait) {
     brush.glow(pen, eye + Vector(0.0, 12.0), 80.0, rgb(color_of(hue)), 0.75)
   }
@@ -23,10 +24,6 @@ pub fn paint(pen: Pen, watcher: Watcher, portrait: Portrait) {
   })
 
   badge(pen, eye + Vector(-38.0 * facing, -22.0), portrait)
-}
-
-fn facing_of(watcher: Watcher) -> F64 {
-  if watcher.perch.x <= width / 2 { 1.0 } else { -1.0 }
 }
 
 // A name is on a solid plate, so that no flower shows through it.
@@ -43,7 +40,7 @@ pub fn paint_name(pen: Pen, watcher: Watcher, boughs: [Bough], zoom: F64) {
 
 // The plate hangs below the perch, or goes in front of the bird if it would hide any leaves there.
 fn plate_center(watcher: Watcher, boughs: [Bough], half: Vector) -> Vector {
-  (eye, facing) = (watcher.perch.vector(), facing_of(watcher))
+  (eye, facing) = (watcher.perch.vector(), F64(facing_of(watcher)))
   below = eye + Vector(12.0 * facing, 63.0 + half.y)
   hides_leaves = boughs.any(bough => {
     apart = bough.center.vector() - below

@@ -2,24 +2,20 @@
 import browser
 import math { tau }
 import ../garden { Bough }
+import ../layout
 import ../leaves { Clump }
-import ../plane { Spot, Vector, height, width }
+import ../plane { Spot, Vector, height }
 import ./brush { Pen, rgb }
 
 const bark = "#7a5a48"
 const vine = "#4f8a4c"
 
-// A low perch is on a stake, one near the side is on a branch, and any other is a hanging swing.
 pub fn perch(pen: Pen, eye: Spot) {
   feet = eye.vector() + Vector(0.0, 46.0)
-  if eye.y >= 480 {
-    stake(pen, feet)
-  } else if eye.x <= 200 {
-    branch(pen, feet, 0.0)
-  } else if eye.x >= width - 200 {
-    branch(pen, feet, F64(width))
-  } else {
-    swing(pen, feet)
+  match layout.support_of(eye) {
+    :stake => stake(pen, feet)
+    :branch(edge) => branch(pen, feet, F64(edge))
+    :swing => swing(pen, feet)
   }
 }
 
@@ -63,7 +59,7 @@ fn blossom(pen: Pen, center: Vector) {
 // The leaves fill the clump's circle, so what looks hidden is hidden.
 pub fn bough(pen: Pen, at_rest: Bough, clump: Clump) {
   center = clump.center.vector()
-  root = Vector(F64(at_rest.center.x), if clump.center.y < 300 { 0.0 } else { F64(height) })
+  root = layout.root_of(at_rest).vector()
   brush.curve(pen, root, Vector(root.x - 14.0, (root.y + center.y) / 2.0), center, 2.5, vine)
   foliage(pen, center, F64(clump.radius))
 }
