@@ -42,7 +42,9 @@ const steep_dive = through([
   (455, 486), (375, 425), (345, 325), (385, 215), (480, 135),
 ])
 
-const double_swoop = through([
+pub const single_loops = [left_loop, right_loop, long_swoop, steep_dive]
+
+pub const double_swoop = through([
   (700, 140), (570, 200), (470, 400), (380, 465), (290, 450), (235, 375), (235, 260),
   (300, 140), (430, 200), (530, 400), (620, 465), (710, 450), (765, 375), (765, 260),
 ])
