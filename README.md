@@ -67,8 +67,8 @@ have four dives each.
 - A season is saved on the tick that it ends, if it's the best for its number: most days won, and then
   most points. That includes a season with no days won. Seasons never change the six gardens' records.
 - A saved season is ignored by itself if it's malformed, isn't under a season's number, or has days
-  outside 0 to 7. So is one with more points than its days' admirers could give, or fewer than four
-  alarms a day would leave. It's dropped at the next save.
+  outside 0 to 7. So is one with more points than its days' admirers could give, or fewer than their
+  rivals could take. It's dropped at the next save.
 
 These must always hold:
 
