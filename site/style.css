@@ -68,15 +68,22 @@ nav button[aria-pressed="true"] {
   color: var(--cream);
 }
 
+nav .season { width: 5rem; }
 nav span { display: flex; color: #587880; font-size: 0.6rem; }
 nav span svg { width: 0.65rem; height: 0.65rem; }
-.tools { display: flex; justify-content: end; width: 18.5rem; }
+.tools { display: flex; flex: 1; justify-content: end; max-width: 18.5rem; }
 
-.help { width: 36rem; background: var(--panel); color: var(--cream); }
+.help, .chooser { background: var(--panel); color: var(--cream); }
+.help { width: 36rem; }
 .help h2 { outline: none; font-size: 1.5rem; }
 .help dl { display: block; }
 .help dt { margin-top: 0.9rem; color: #ffc36b; font-weight: 600; }
 .help dd { margin: 0; }
+
+.chooser { width: 26rem; }
+.chooser :is(h2, p) { margin: 0; }
+.chooser h2 { font-size: 1.5rem; font-weight: 500; }
+.chooser input { font-size: 1.25rem; font-variant-numeric: tabular-nums; }
 
 .stage { grid-area: stage; position: relative; }
 #garden {
@@ -163,8 +170,10 @@ progress::-moz-progress-bar { background: var(--fill); }
 
 .gallery h2 { margin: 0; font-size: 1.25rem; font-weight: 500; }
 .gallery ul { display: grid; gap: 0.5rem; margin: 0; padding: 0; list-style: none; }
-.score { margin: 0; color: var(--mist); white-space: nowrap; }
+.score, .season-total { margin: 0; color: var(--mist); white-space: nowrap; }
 .score b { color: var(--cream); font-size: 1.5rem; font-variant-numeric: tabular-nums; }
+.season-total { margin-left: auto; }
+.season-total b { color: #ffc36b; font-variant-numeric: tabular-nums; }
 .legend { margin: 0.6rem 0.25rem 0; color: var(--mist); font-size: 0.8125rem; }
 
 .portrait {
@@ -325,7 +334,8 @@ progress::-moz-progress-bar { background: var(--fill); }
   h1 { font-size: 1.5rem; }
   nav { order: 1; width: 100%; }
   nav button { flex: 1; min-width: 0; }
-  .tools { width: auto; }
+  nav .season { flex: 1.6; font-size: 0.8125rem; }
+  .tools { flex: none; }
   .controls { grid-template-columns: 1fr 1fr; gap: 0.75rem 1rem; }
   #flare { grid-area: 2 / 1 / 3 / 3; }
   #flare kbd { display: none; }

@@ -244,7 +244,7 @@ def overlap(a, b):
 
 def check_that_every_garden_can_be_read(browser):
     texts = '[...document.querySelectorAll("{}")].map(element => element.{})'
-    gardens = browser.value(texts.format("nav button", "dataset.tip"))
+    gardens = browser.value(texts.format("nav button:not(.season)", "dataset.tip"))
     assert len(gardens) == 6
     windows = [(*phone, 2) for phone in PHONES] + [(360, 640, 1), (568, 320, 1), (1280, 720, 1)]
     for window, garden in itertools.product(windows, gardens):

@@ -20,6 +20,9 @@ view Page() {
     <div class="stage">
       <GardenView/>
       if play.phase == :demonstration { <p class="tag">"Demonstration"</p> }
+      if play.phase == :waiting and play.this_season is some(season) {
+        <p class="tag">"Season {season.number}"</p>
+      }
     </div>
     if play.phase != :demonstration { <Controls/> }
     <Notice/>
@@ -56,7 +59,8 @@ fn press_key(event: KeyEvent) {
   match (event.key, play.phase) {
     (" ", :playing | :lingering) => hold_key(event)
     ("Enter", :playing) if document.active_element?.id == "flare" => hold_key(event)
-    (" ", :demonstration) if document.active_element?.tag_name != "BUTTON" => hold_key(event)
+    (" ", :demonstration | :waiting) if document.active_element?.tag_name != "BUTTON" =>
+      hold_key(event)
     ("Escape", :paused) => play.resume()
     else => {}
   }

@@ -4,6 +4,7 @@ import ./play
 
 pub view Controls() {
   live percent = (100 * play.today.energy).ceil_div(full_energy)
+  live is_ready = play.phase is :waiting | :playing
 
   <div class="controls">
     <label class="gauge energy">
@@ -13,15 +14,18 @@ pub view Controls() {
     <button
       id="flare"
       class.flaring={play.today.is_flaring}
-      disabled={play.phase != :playing}
-      autofocus={play.phase == :playing}
+      disabled={not @is_ready}
+      autofocus={@is_ready}
+      on.click={if play.phase == :waiting { play.resume() }}
       on.pointerdown={press_pointer(event)}
       on.pointermove={}
       on.pointerup={play.release(:pointer(event.id))}
       on.pointercancel={play.release(:pointer(event.id))}
       on.contextmenu.prevent={}
     >
-      if @percent == 0 {
+      if play.phase == :waiting {
+        "Start"
+      } else if @percent == 0 {
         "Out of energy"
       } else {
         "Hold to flare" <kbd aria-hidden="true">"Space"</kbd>

@@ -2,6 +2,7 @@
 import browser
 import ./coach
 import ./garden { Watcher }
+import ./gardener { days_per_season }
 import ./paint/cameo
 import ./play
 import ./portrait { Portrait, charm_to_win }
@@ -10,7 +11,12 @@ import ./scene { Sight }
 pub view Gallery() {
   <section class="gallery" aria-label="What the watchers saw">
     <header>
-      <h2>{play.garden.name}</h2>
+      if play.this_season is some(season) {
+        <h2>"Day {season.day_number()} of {days_per_season}"</h2>
+        <p class="season-total">"Total " <b>{season.total().with_commas()}</b></p>
+      } else {
+        <h2>{play.garden.name}</h2>
+      }
       <p class="score">"Score " <b>{play.today.score().with_commas()}</b></p>
     </header>
     <ul>

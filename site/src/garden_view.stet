@@ -8,7 +8,7 @@ import ./play
 pub view GardenView() {
   // The page may have been scrolled to the portraits, or to a button that took the focus.
   task stay_in_view {
-    run while play.phase is :demonstration | :playing
+    run while play.phase is :demonstration | :waiting | :playing
     restart on play.phase, play.garden_index
 
     Window.scroll_into_view("garden")

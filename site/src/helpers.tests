@@ -1,4 +1,6 @@
 import test_tabs { BrowserTab, TestColor, css, open_tab, wait }
+import ./players { Player }
+import ./season { Season }
 
 pub const black = TestColor { r: 13, g: 12, b: 20, a: 255 }
 pub const red = TestColor { r: 255, g: 46, b: 91, a: 255 }
@@ -65,4 +67,58 @@ pub fn marks(tab: BrowserTab, name: Str) -> List<Text> {
     expect tab.is_visible(mark) and tab.attribute(mark, "class") == "mark sight-{hue}"
     "{hue}"
   })
+}
+
+pub fn open_page() -> BrowserTab {
+  tab = open_tab("/")
+  tab.resize(500, 1000)
+  tab.set_frame_rate(10)
+  wait(200ms)
+  tab
+}
+
+pub fn choose_season(tab: BrowserTab, typed: Str) {
+  tab.click("Season")
+  tab.type("Season number", typed)
+  tab.click("Begin season")
+}
+
+fn gauge(tab: BrowserTab, name: Str) -> Int {
+  tab.attribute(css(".{name} progress"), "value")?.to_int() else panic("there's no gauge")
+}
+
+pub fn energy(tab: BrowserTab) -> Int { gauge(tab, "energy") }
+
+// Which day it is, the season's total and the day's score.
+pub fn standing(tab: BrowserTab) -> Text { tab.texts(css(".gallery > header > *")).join(", ") }
+
+// Plays the day that's waiting on the page to the very tick, and the model's day beside it.
+pub fn play_day(tab: BrowserTab, edit model: Season, player: Player) {
+  tab.click("Start")
+  presses = player.presses(model.today)
+  for i, is_held in presses {
+    _ = model.tick(is_held)
+    if presses.get(i + 1) == is_held { continue }
+    if is_held { tab.key_down("space") }
+    run_until(tab, model.today.beat, if is_held { 1 } else { 4 })
+    if is_held { tab.key_up("space") }
+    expect energy(tab) == model.today.energy
+    expect tab.texts(css(".season-total b")) == [model.total().with_commas()]
+  }
+
+  tab.set_frame_rate(10)
+  wait(1600ms)
+  model.pass_night()
+}
+
+// The frames get shorter as the beat gets near, so that none runs past it.
+fn run_until(tab: BrowserTab, beat: Int, pace: Int) {
+  loop {
+    ticks = (beat - gauge(tab, "daylight")) / pace
+    expect ticks >= 0
+    if ticks == 0 { return }
+    rate = [10, 20, 50, 125, 250].first_where(it => it * ticks >= 240) else panic("250 will do")
+    tab.set_frame_rate(rate)
+    wait(1s / rate * (rate * ticks / 240))
+  }
 }

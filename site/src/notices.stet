@@ -9,7 +9,7 @@ pub view Notice() {
     :demonstration => <Welcome key={play.garden_index}/>
     :paused => <Pause/>
     :over => <Results day={play.today}/>
-    :playing | :lingering => {}
+    :waiting | :playing | :lingering => {}
   }
 }
 
@@ -26,6 +26,7 @@ view Welcome() {
 view Pause() {
   <section class="notice">
     <h2>"Paused"</h2>
+    if play.this_season is not none { <p class="muted">"Starting over goes back to day 1."</p> }
     <footer>
       <button on.click={play.start()}>"Start over"</button>
       <button class="primary" autofocus on.click={play.resume()}>"Resume"</button>
@@ -42,7 +43,6 @@ table headline(ending: Ending) -> Str {
 
 view Results(day: Day) {
   ending = day.ending() else return
-  can_go_on = ending == :courted and play.garden_index + 1 < gardens.size
   goals = ["Win every admirer", "Do it with no alarms", "Do it with {day.fine_score()} points"]
 
   <section class="notice results">
@@ -62,13 +62,19 @@ view Results(day: Day) {
       }
     </ul>
     <footer>
-      <button class.primary={not can_go_on} autofocus={not can_go_on} on.click={play.start()}>
-        "Play again"
-      </button>
-      if can_go_on {
-        <button class="primary" autofocus on.click={play.visit(play.garden_index + 1)}>
-          "Next garden"
+      if play.this_season?.is_over() == false {
+        <button class="primary" autofocus on.click={play.pass_night()}>"Next day"</button>
+      } else {
+        can_go_on =
+          ending == :courted and play.this_season is none and play.garden_index + 1 < gardens.size
+        <button class.primary={not can_go_on} autofocus={not can_go_on} on.click={play.start()}>
+          "Play again"
         </button>
+        if can_go_on {
+          <button class="primary" autofocus on.click={play.visit(play.garden_index + 1)}>
+            "Next garden"
+          </button>
+        }
       }
     </footer>
   </section>

@@ -2,10 +2,12 @@
 import storage
 import ./coach
 import ./day { Day, ticks_per_second }
+import ./gardener { SeasonNumber }
 import ./gardens { gardens }
 import ./news { News }
 import ./paint/effects { Effects }
 import ./records { Best, Records }
+import ./season { Season }
 import ./sound
 
 // A stalled frame slows the game down, so that it can't skip past an opening.
@@ -14,16 +16,21 @@ const longest_frame_ms = 100.0
 // A day's last flash stays for this long, before the results or the next demonstration.
 const lingering_time = 1500ms
 
-// The coach plays the demonstration.
-pub type Phase = demonstration | playing | paused | lingering | over
+// The coach plays the demonstration. A season has none, and each of its days waits at dawn.
+pub type Phase = demonstration | waiting | playing | paused | lingering | over
 
 // Whatever is holding the button down. He flares until all of them have let go.
 pub type Hold = key(Text) | pointer(Int)
 
 pub var phase = Phase.demonstration
 pub var garden_index = 0
-pub live garden = gardens[@garden_index]
-pub var today = coach.before_first_flash(gardens[0])
+var garden_day = coach.before_first_flash(gardens[0])
+
+// While there's a season, it takes the place of the day in one of the six gardens.
+pub var this_season: Season? = none
+pub live today = if @this_season is some(played) { played.today } else { @garden_day }
+pub live garden = @today.garden
+
 pub var effects = Effects()
 pub var todays_news: List<News> = []
 var holds = Set<Hold>()
@@ -37,17 +44,39 @@ pub live bests = @saved.value.by_garden
 
 pub fn visit(index: Int) {
   @garden_index = index
-  begin(coach.before_first_flash(@garden))
+  @this_season = none
+  begin(coach.before_first_flash(gardens[index]))
   @phase = :demonstration
 }
 
+// In a season, this goes back to day 1.
 pub fn start() {
+  if @this_season?.number is some(number) { return begin_season(number) }
   begin(Day(@garden))
   resume()
 }
 
+pub fn begin_season(number: SeasonNumber) {
+  @this_season = Season(number)
+  wait_at_dawn()
+}
+
+pub fn pass_night() {
+  if edit @this_season is some(played) { played.pass_night() }
+  wait_at_dawn()
+}
+
+fn wait_at_dawn() {
+  clear_news()
+  @phase = :waiting
+}
+
 fn begin(take fresh_day: Day) {
-  @today = fresh_day
+  @garden_day = fresh_day
+  clear_news()
+}
+
+fn clear_news() {
   @effects = Effects()
   @todays_news = []
 }
@@ -65,6 +94,7 @@ pub fn resume() {
 
 pub fn press(hold: Hold) {
   if @phase == :demonstration { return start() }
+  if @phase == :waiting { return resume() }
   @holds.add(hold)
   @has_fresh_press = true
 }
@@ -105,7 +135,13 @@ task repeat_demonstration {
 }
 
 fn tick() {
-  happened = news.tick(edit @today, @has_fresh_press or not @holds.is_empty())
+  is_held = @has_fresh_press or not @holds.is_empty()
+  happened = if edit @this_season is some(played) {
+    played.tick(is_held)
+  } else {
+    news.tick(edit @garden_day, is_held)
+  }
+
   for item in happened { @effects.add_burst(item) }
   sound.accompany(@today, happened)
   @todays_news.extend(happened)
@@ -115,7 +151,7 @@ fn tick() {
 
 fn finish() {
   @phase = :lingering
-  if @today.stars() == 0 { return }
+  if @this_season is not none or @today.stars() == 0 { return }
   name = copy @garden.name
   latest = Best { score: @today.score(), stars: @today.stars() }
   @saved.change(it => it.add(name, latest))
@@ -123,5 +159,5 @@ fn finish() {
 
 fn demonstrate() {
   is_held = coach.should_flare(@today)
-  for item in news.tick(edit @today, is_held) { @effects.add_burst(item) }
+  for item in news.tick(edit @garden_day, is_held) { @effects.add_burst(item) }
 }

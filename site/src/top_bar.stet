@@ -3,16 +3,28 @@ import icons { Icon }
 import ./gardens { gardens }
 import ./help { Help }
 import ./play
+import ./season_chooser { SeasonChooser }
 import ./sound
 
 pub view TopBar() {
   var shows_help = false
+  var shows_chooser = false
   live sound_label = if sound.is_on { "Mute" } else { "Unmute" }
 
   <header>
     <h1>"A Flash of " <em>"Throat"</em></h1>
     <nav aria-label="Gardens">
       for index in 0..gardens.size { <GardenButton index={index}/> }
+      <button
+        class="plain season"
+        aria-pressed={play.this_season is not none}
+        on.click={
+          if play.this_season is none { play.pause() } else { play.visit(play.garden_index) }
+          @shows_chooser = true
+        }
+      >
+        "Season"
+      </button>
     </nav>
     <div class="tools">
       <button
@@ -46,6 +58,7 @@ pub view TopBar() {
       </button>
     </div>
     if @shows_help { <Help on.close={@shows_help = false}/> }
+    if @shows_chooser { <SeasonChooser on.close={@shows_chooser = false}/> }
   </header>
 }
 
@@ -56,7 +69,7 @@ view GardenButton(index: Int) {
   <button
     class="plain"
     aria-label="{@name}, {@stars.with_noun("star", "stars")}"
-    aria-pressed={index == play.garden_index}
+    aria-pressed={index == play.garden_index and play.this_season is none}
     data-tip={@name}
     on.click={play.visit(index)}
   >
