@@ -308,6 +308,16 @@ progress::-moz-progress-bar { background: var(--fill); }
 .results .earned { color: var(--cream); }
 .earned svg { color: #ffdc38; fill: currentColor; }
 
+.season-results { grid-area: stage / stage / controls / controls; gap: 0.75rem; width: min(30rem, 100%); }
+.season-results hgroup { margin: 0; }
+.outcome { color: var(--mist); }
+.outcome b { color: var(--cream); font-size: 1.25em; }
+.season-results :is(th, td) { height: 2rem; padding: 0 0.6rem; white-space: nowrap; }
+.season-results .row-link { height: auto; min-height: 0; padding: 0; font-size: inherit; }
+.season-results tr:has([aria-current="true"]) { --row-background: var(--edge); }
+.stars { display: flex; color: #587880; }
+.stars i { display: flex; }
+
 @keyframes appear { from { opacity: 0; } }
 
 @media (max-height: 47rem) {
@@ -402,4 +412,20 @@ progress::-moz-progress-bar { background: var(--fill); }
   nav { gap: 0.2rem; }
   .stage { width: 100%; }
   .notice:not(.welcome) { grid-area: stage / stage / controls / controls; place-self: center; }
+}
+
+/* On a small screen, a season's rows cover the garden, so that their portraits stay close by. */
+@media (max-width: 52rem), (max-height: 30rem) and (min-aspect-ratio: 5/3) {
+  .notice.season-results {
+    grid-area: stage / stage / controls / controls;
+    place-self: stretch;
+    align-content: center;
+    gap: 0.375rem;
+    width: auto;
+    padding: 0.375rem 0.5rem;
+  }
+
+  .season-results h2 { font-size: 1.25rem; line-height: 1.2; }
+  .season-results :is(th, td) { height: 1.75rem; }
+  .season-results footer button { height: 2.5rem; min-height: 0; }
 }

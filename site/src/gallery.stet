@@ -9,10 +9,15 @@ import ./portrait { Portrait, charm_to_win }
 import ./scene { Sight }
 
 pub view Gallery() {
-  <section class="gallery" aria-label="What the watchers saw">
+  // At a season's end, Tab goes from its rows to their portraits, and brings those into view.
+  <section
+    class="gallery"
+    aria-label="What the watchers saw"
+    tabindex={if play.is_season_over { some(0) } else { none }}
+  >
     <header>
       if play.this_season is some(season) {
-        <h2>"Day {season.day_number()} of {days_per_season}"</h2>
+        <h2>"Day {play.shown_day} of {days_per_season}"</h2>
         <p class="season-total">"Total " <b>{season.total().with_commas()}</b></p>
       } else {
         <h2>{play.garden.name}</h2>

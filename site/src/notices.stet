@@ -3,12 +3,16 @@ import icons { Icon }
 import ./day { Day, Ending }
 import ./gardens { gardens }
 import ./play
+import ./season_results { SeasonResults }
 
 pub view Notice() {
   match play.phase {
     :demonstration => <Welcome key={play.garden_index}/>
     :paused => <Pause/>
-    :over => <Results day={play.today}/>
+    :over => match play.this_season {
+      some(season) if season.is_over() => <SeasonResults season={season}/>
+      else => <Results day={play.today}/>
+    }
     :waiting | :playing | :lingering => {}
   }
 }
@@ -34,7 +38,7 @@ view Pause() {
   </section>
 }
 
-table headline(ending: Ending) -> Str {
+pub table headline(ending: Ending) -> Str {
   :courted    => "Every heart is yours"
   :chased_off => "Chased out of the garden"
   :worn_out   => "He's worn out"
@@ -43,6 +47,7 @@ table headline(ending: Ending) -> Str {
 
 view Results(day: Day) {
   ending = day.ending() else return
+  can_go_on = ending == :courted and play.garden_index + 1 < gardens.size
   goals = ["Win every admirer", "Do it with no alarms", "Do it with {day.fine_score()} points"]
 
   <section class="notice results">
@@ -62,11 +67,9 @@ view Results(day: Day) {
       }
     </ul>
     <footer>
-      if play.this_season?.is_over() == false {
+      if play.this_season is not none {
         <button class="primary" autofocus on.click={play.pass_night()}>"Next day"</button>
       } else {
-        can_go_on =
-          ending == :courted and play.this_season is none and play.garden_index + 1 < gardens.size
         <button class.primary={not can_go_on} autofocus={not can_go_on} on.click={play.start()}>
           "Play again"
         </button>

@@ -28,7 +28,17 @@ var garden_day = coach.before_first_flash(gardens[0])
 
 // While there's a season, it takes the place of the day in one of the six gardens.
 pub var this_season: Season? = none
-pub live today = if @this_season is some(played) { played.today } else { @garden_day }
+
+// Once a season is over, any of its days can be shown again as it ended.
+var chosen_day: Int? = none
+pub live shown_day = @chosen_day else @this_season?.day_number() else 1
+
+pub live today = match @this_season {
+  some(played) => played.earlier.get(@shown_day - 1) else played.today
+  none => @garden_day
+}
+
+pub live is_season_over = @phase == :over and @this_season?.is_over() == true
 pub live garden = @today.garden
 
 pub var effects = Effects()
@@ -66,17 +76,20 @@ pub fn pass_night() {
   wait_at_dawn()
 }
 
+pub fn look_back(day: Int) { @chosen_day = day }
+
 fn wait_at_dawn() {
-  clear_news()
+  clear_last_day()
   @phase = :waiting
 }
 
 fn begin(take fresh_day: Day) {
   @garden_day = fresh_day
-  clear_news()
+  clear_last_day()
 }
 
-fn clear_news() {
+fn clear_last_day() {
+  @chosen_day = none
   @effects = Effects()
   @todays_news = []
 }
