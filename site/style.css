@@ -83,6 +83,7 @@ nav span svg { width: 0.65rem; height: 0.65rem; }
 .chooser { width: 26rem; }
 .chooser :is(h2, p) { margin: 0; }
 .chooser h2 { font-size: 1.5rem; font-weight: 500; }
+.chooser .verdict { min-height: 1lh; }
 .chooser input { font-size: 1.25rem; font-variant-numeric: tabular-nums; }
 
 .stage { grid-area: stage; position: relative; }

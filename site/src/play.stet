@@ -8,6 +8,7 @@ import ./news { News }
 import ./paint/effects { Effects }
 import ./records { Best, Records }
 import ./season { Season }
+import ./season_records { SeasonRecords }
 import ./sound
 
 // A stalled frame slows the game down, so that it can't skip past an opening.
@@ -51,6 +52,8 @@ var has_fresh_press = false
 
 live saved = storage.slot("records", Records {}, from_text: records.read)
 pub live bests = @saved.value.by_garden
+live saved_seasons = storage.slot("seasons", SeasonRecords {}, from_text: season_records.read)
+pub live season_bests = @saved_seasons.value
 
 pub fn visit(index: Int) {
   @garden_index = index
@@ -164,10 +167,17 @@ fn tick() {
 
 fn finish() {
   @phase = :lingering
-  if @this_season is not none or @today.stars() == 0 { return }
+  if @this_season is some(played) { return save_season(played) }
+  if @today.stars() == 0 { return }
   name = copy @garden.name
   latest = Best { score: @today.score(), stars: @today.stars() }
   @saved.change(it => it.add(name, latest))
+}
+
+fn save_season(played: Season) {
+  outcome = season_records.outcome_of(played) else return
+  number = played.number
+  @saved_seasons.change(it => it.add(number, outcome))
 }
 
 fn demonstrate() {

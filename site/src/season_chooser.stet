@@ -3,6 +3,7 @@ import locale
 import widgets/dialog { Dialog }
 import ./play
 import ./season
+import ./season_results { SeasonBest }
 
 pub view SeasonChooser(on.close) {
   var typed = todays_number()
@@ -35,9 +36,13 @@ pub view SeasonChooser(on.close) {
           on.input={@was_refused = false}
         />
       </label>
-      if @was_refused {
-        <p class="danger" role="alert">"Type a whole number from 1 to 99999999."</p>
-      }
+      <div class="verdict" aria-live="polite">
+        if @number is some(number) {
+          <SeasonBest number={number}/>
+        } else if @was_refused {
+          <p class="danger" role="alert">"Type a whole number from 1 to 99999999."</p>
+        }
+      </div>
       <footer>
         <button type="button" on.click={on.close()}>"Cancel"</button>
         <button class="primary">"Begin season"</button>

@@ -3,6 +3,7 @@ import fields
 import icons { Icon }
 import extra/data_table { column }
 import ./day { Ending }
+import ./gardener { SeasonNumber }
 import ./notices { headline }
 import ./play
 import ./season { Season }
@@ -51,6 +52,7 @@ pub view SeasonResults(season: Season) {
         "Season {season.number}: " <b>{season.days_won().with_noun("day", "days")}</b> " won, "
         <b>{season.total().with_commas()}</b> " points"
       </p>
+      <SeasonBest number={season.number}/>
     </hgroup>
     <data_table.Table table={@table} label="The season's days" cards={false}>
       view cell(row, field) { <Cell row={row} field={field}/> }
@@ -59,6 +61,17 @@ pub view SeasonResults(season: Season) {
       <button class="primary" autofocus on.click={play.start()}>"Play again"</button>
     </footer>
   </section>
+}
+
+pub view SeasonBest(number: SeasonNumber) {
+  <p class="best muted">
+    if play.season_bests.best_for(number) is some(best) {
+      "Your best for this number is {best.days_won.with_noun("day", "days")} and "
+      "{best.points.with_commas()} points."
+    } else {
+      "You have no best for this number yet."
+    }
+  </p>
 }
 
 view Cell(row: DayRow, field: Str) {

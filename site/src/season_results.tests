@@ -13,6 +13,16 @@ fn rows(tab: BrowserTab) -> List<Text> {
   })
 }
 
+fn best(tab: BrowserTab) -> Text { tab.texts(css(".best")).join("") }
+
+fn best_offered(tab: BrowserTab, typed: Str) -> Text {
+  tab.click("Season")
+  tab.type("Season number", typed)
+  offered = tab.texts(css(".chooser .best")).join("")
+  tab.click("Cancel")
+  offered
+}
+
 fn points(tab: BrowserTab) -> Text { tab.texts(css(".portrait .points")).join(" ") }
 
 test "being worn out on day 1 ends the season, and playing again begins it afresh" {
@@ -56,8 +66,12 @@ test "a season ends with a row for each day, which shows that day's portraits as
     expect tab.texts(css("[aria-current=true]")) == ["Day {day}"]
   }
 
+  expect best(tab) == "Your best for this number is 2 days and 1,145 points."
   tab.click("Play again")
   expect points(tab) == "0 0 0 0" and standing(tab) == "Day 1 of 7, Total 0, Score 0"
+  tab.reload()
+  expect best_offered(tab, "007") == "Your best for this number is 2 days and 1,145 points."
+  expect best_offered(tab, "8") == "You have no best for this number yet."
 }
 
 // All that each portrait says, with its marks, its dots and the color in its picture.
@@ -67,4 +81,79 @@ fn portraits(tab: BrowserTab) -> List<Text> {
     dots = tab.count(css("#portrait-{name} .good"))
     "{helpers.card(tab, name)} {marks(tab, name).join(" ")} {dots} {throat.r} {throat.g} {throat.b}"
   })
+}
+
+const garden_records = `{"by_garden":{"West Wind":{"score":700,"stars":3}}}`
+
+fn play_days(tab: BrowserTab, players: [Player]) {
+  choose_season(tab, "7")
+  var model = Season(7)
+  for player in players {
+    play_day(tab, edit model, player)
+    if not model.is_over() { tab.click("Next day") }
+  }
+}
+
+// The record under 9 makes no sense.
+const saved_seasons = `{"by_number":{"7":{"days_won":2,"points":1145},"8":{"days_won":1,"points":500},"9":{"days_won":9,"points":1}}}`
+
+// Another tab saves the seasons, and this one doesn't hear of it before its own season ends.
+fn open_with_records() -> BrowserTab {
+  tab = open_page()
+  tab.store(:local, "records", garden_records)
+  tab.store(:local, "seasons", saved_seasons, is_heard: false)
+  tab
+}
+
+test "as many days with fewer points don't replace a number's best" {
+  set_time_limit(10m)
+  tab = open_with_records()
+  play_days(tab, [Player { alarms: 1 }, Player {}, Player { waste: 720, wins: 0 }])
+  expect tab.texts(css(".outcome")) == ["Season 7: 2 days won, 1,100 points"]
+  expect best(tab) == "Your best for this number is 2 days and 1,145 points."
+  expect tab.stored(:local, "seasons") == saved_seasons
+}
+
+test "more days with fewer points do, and every other sound record is kept" {
+  set_time_limit(10m)
+  tab = open_with_records()
+  play_days(tab, [
+    Player { alarms: 1, wrong_ticks: 84 },
+    Player { alarms: 2, wrong_ticks: 100 },
+    Player { alarms: 2 },
+    Player { alarms: 3, wins: 0 },
+  ])
+
+  expect tab.texts(css(".outcome")) == ["Season 7: 3 days won, 900 points"]
+  expect rows(tab).last() == "Day 4 -300 Chased off, 0"
+  expect best(tab) == "Your best for this number is 3 days and 900 points."
+  tab.reload()
+  expect best_offered(tab, "8") == "Your best for this number is 1 day and 500 points."
+  expect tab.stored(:local, "seasons")
+    == `{"by_number":{"7":{"days_won":3,"points":900},"8":{"days_won":1,"points":500}}}`
+  expect tab.stored(:local, "records") == garden_records and tab.is_visible("West Wind, 3 stars")
+}
+
+test "a season that's abandoned after four won days saves nothing" {
+  set_time_limit(10m)
+  tab = open_page()
+  seasons = `{"by_number":{"9":{"days_won":9,"points":1},"7":{"days_won":3,"points":900}}}`
+  tab.store(:local, "seasons", seasons)
+  play_days(tab, [Player {}, Player {}, Player {}, Player {}])
+  expect tab.texts(css(".gallery h2")) == ["Day 5 of 7"]
+  expect best_offered(tab, "7") == "Your best for this number is 3 days and 900 points."
+  expect best_offered(tab, "9") == "You have no best for this number yet."
+  expect tab.stored(:local, "seasons") == seasons and tab.stored(:local, "records") is none
+}
+
+test "a season is saved as it ends, even if it's left before its results appear" {
+  set_time_limit(2m)
+  tab = open_page()
+  choose_season(tab, "7")
+  tab.click("Start")
+
+  // Tansy sees gold at dawn, so he wins her before he's worn out.
+  helpers.flare(tab, 3100ms)
+  expect tab.is_visible("Out of energy") and tab.count(css(".season-results")) == 0
+  expect best_offered(tab, "7") == "Your best for this number is 0 days and 200 points."
 }
