@@ -309,14 +309,24 @@ progress::-moz-progress-bar { background: var(--fill); }
 .results .earned { color: var(--cream); }
 .earned svg { color: #ffdc38; fill: currentColor; }
 
-.season-results { grid-area: stage / stage / controls / controls; gap: 0.75rem; width: min(30rem, 100%); }
+.season-results { gap: 0.75rem; width: min(30rem, 100%); }
 .season-results hgroup { margin: 0; }
 .outcome { color: var(--mist); }
 .outcome b { color: var(--cream); font-size: 1.25em; }
 .season-results :is(th, td) { height: 2rem; padding: 0 0.6rem; white-space: nowrap; }
-.season-results .row-link { height: auto; min-height: 0; padding: 0; font-size: inherit; }
-.season-results tr:has([aria-current="true"]) { --row-background: var(--edge); }
-.stars { display: flex; color: #587880; }
+.season-results .row-link {
+  height: auto;
+  min-height: 0;
+  padding: 0;
+  color: #ffc36b;
+  font-size: inherit;
+  text-decoration: underline;
+}
+
+.season-results th { background: var(--panel); }
+.season-results tr { --row-background: var(--panel); }
+.season-results tr:has([aria-current="true"]) { --row-background: #2f5560; }
+.stars { display: flex; justify-content: end; color: #587880; }
 .stars i { display: flex; }
 
 @keyframes appear { from { opacity: 0; } }
@@ -423,10 +433,11 @@ progress::-moz-progress-bar { background: var(--fill); }
     align-content: center;
     gap: 0.375rem;
     width: auto;
-    padding: 0.375rem 0.5rem;
+    padding: 0.375rem 0.875rem;
   }
 
   .season-results h2 { font-size: 1.25rem; line-height: 1.2; }
+  .season-results hgroup p { font-size: 0.8125rem; line-height: 1.3; }
   .season-results :is(th, td) { height: 1.75rem; }
   .season-results footer button { height: 2.5rem; min-height: 0; }
 }

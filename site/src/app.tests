@@ -3,9 +3,12 @@ import ./day { Day }
 import ./garden { Garden }
 import ./gardens { gardens }
 import ./helpers {
-  card, color_in_garden, color_in_portrait, flare, gold, green, marks, orange, start,
+  card, choose_season, play_day, color_in_garden, color_in_portrait, flare, gold, green, marks,
+  orange, start,
 }
 import ./news
+import ./players { Player }
+import ./season { Season }
 
 with test_tabs
 
@@ -175,7 +178,8 @@ fn open_phone(garden: Str, width: Int, height: Int, has_touch: Bool = true) -> B
 }
 
 fn expect_whole_game_in_window(tab: BrowserTab, width: Int, height: Int) {
-  parts = "#garden, .gauge, #flare, [aria-label=Pause], .score, .portrait"
+  parts = "#garden, .gauge, #flare, [aria-label=Pause], .score, .portrait, nav button"
+    + ", .gallery h2, .season-total"
   expect_in_window(tab, parts, width, height)
   expect tab.bounding_box(css("#garden")).width >= 340.0
   expect not tab.overflows_horizontally(css("html, .gauge, #flare, .portrait, .facts"))
@@ -258,4 +262,75 @@ fn expect_portraits_to_be_whole(tab: BrowserTab, garden: Garden) {
         and part.y + part.height <= card.y + card.height
     )
   }
+}
+
+// One season is played through, with the window changed at each point that's looked at.
+test "a phone shows the whole of a season's last day, and then all seven rows and their portraits" {
+  set_time_limit(15m)
+  tab = open_phone("First Light", 360, 640)
+  choose_season(tab, "7")
+  var model = Season(7)
+  for _ in 1..=6 {
+    play_day(tab, edit model, Player {})
+    tab.click("Next day")
+  }
+
+  for (width, height) in phone_windows {
+    tab.resize(width, height)
+    expect_whole_game_in_window(tab, width, height)
+  }
+
+  tab.click("Start")
+  for (width, height) in phone_windows {
+    tab.resize(width, height)
+    tab.click("Pause")
+    tab.scroll_by(css(".score"), 0.0, 2000.0)
+    tab.click("Resume")
+    expect tab.count(css(".portrait")) == 6 and tab.texts(css(".gallery h2")) == ["Day 7 of 7"]
+    expect_whole_game_in_window(tab, width, height)
+    expect_portraits_to_be_whole(tab, model.today.garden)
+  }
+
+  tab.resize(360, 640)
+  helpers.finish_day(tab, edit model, Player {})
+  expect tab.texts(css(".outcome"))
+    == ["Season 7: 7 days won, {model.total().with_commas()} points"]
+  for (width, height) in phone_windows {
+    tab.resize(width, height)
+    expect not tab.overflows_horizontally(css("html, .season-results, .gallery > header"))
+    expect_rows_to_be_reached_by_touch(tab, model, width, height)
+    expect_rows_to_be_reached_by_keyboard(tab, model, width, height)
+  }
+}
+
+fn expect_portraits_of(tab: BrowserTab, day: Day) {
+  expect tab.texts(css(".portrait h3")) == day.garden.watchers.map(watcher => watcher.name)
+  expect helpers.score(tab) == "{day.score()}"
+}
+
+fn expect_rows_to_be_reached_by_touch(tab: BrowserTab, season: Season, width: Int, height: Int) {
+  for i, day in season.days() {
+    tab.tap(css("tbody tr:nth-child({i + 1})"))
+    expect_in_window(tab, "tbody tr", width, height)
+    expect_portraits_of(tab, day)
+  }
+
+  tab.scroll_by(css(".score"), 0.0, 2000.0)
+  expect_in_window(tab, ".portrait", width, height)
+  tab.scroll_by(css(".score"), 0.0, -2000.0)
+}
+
+fn expect_rows_to_be_reached_by_keyboard(tab: BrowserTab, season: Season, width: Int, height: Int) {
+  tab.focus("Play again")
+  for i, day in reverse season.days() {
+    tab.press("shift+tab")
+    expect tab.is_focused("Day {i + 1}")
+    tab.press(if i % 2 == 0 { "enter" } else { "space" })
+    expect_portraits_of(tab, day)
+  }
+
+  // Tab goes past the other rows and Play again.
+  for _ in 0..8 { tab.press("tab") }
+  expect tab.is_focused(css(".gallery"))
+  expect_in_window(tab, ".portrait", width, height)
 }

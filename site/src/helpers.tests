@@ -95,6 +95,10 @@ pub fn standing(tab: BrowserTab) -> Text { tab.texts(css(".gallery > header > *"
 // Plays the day that's waiting on the page to the very tick, and the model's day beside it.
 pub fn play_day(tab: BrowserTab, edit model: Season, player: Player) {
   tab.click("Start")
+  finish_day(tab, edit model, player)
+}
+
+pub fn finish_day(tab: BrowserTab, edit model: Season, player: Player) {
   presses = player.presses(model.today)
   for i, is_held in presses {
     _ = model.tick(is_held)

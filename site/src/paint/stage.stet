@@ -42,8 +42,12 @@ pub fn paint(pen: Pen, backdrop: HTMLCanvasElement, day: Day, effects: Effects) 
   for i, bough in day.garden.boughs { plants.bough(pen, bough, scene.clumps[i]) }
   for watcher in day.garden.watchers { plants.perch(pen, watcher.perch) }
   zoom = (readable_width / F64(pen.canvas.client_width)).clamp(1.0, most_zoom)
+
+  // A heart passes over a name, except at dawn, where it would hide it for as long as the day
+  // waited.
+  if day.beat == 0 { fan.hearts(pen, day, scene, bands, zoom) }
   for watcher in day.garden.watchers { audience.paint_name(pen, watcher, day.garden.boughs, zoom) }
-  fan.hearts(pen, day, scene, bands, zoom)
+  if day.beat > 0 { fan.hearts(pen, day, scene, bands, zoom) }
   for i, watcher in day.garden.watchers { audience.paint(pen, watcher, day.portraits[i]) }
   birds.flyer(pen, scene.bird, day.beat, day.is_flaring, bands.map(band => band.hue))
   effects.paint_bursts(pen)
