@@ -35,13 +35,13 @@ OscillatorNode.prototype.stop = function (time) {
 };
 """
 
-# Frames come only when they're asked for, and each is a tenth of a second, which is 24 ticks.
+# Frames come only when they're asked for, and each is a tenth of a second, or 24 ticks, by default.
 STEPPER = """
 let now = 0, waiting = [];
 window.requestAnimationFrame = wake => waiting.push(wake);
-window.playFrames = async count => {
+window.playFrames = async (count, ms = 100) => {
   for (let frame = 0; frame < count; frame++) {
-    now += 100;
+    now += ms;
     for (const wake of waiting.splice(0)) wake(now);
     await new Promise(done => setTimeout(done));
   }
@@ -242,9 +242,25 @@ def overlap(a, b):
     return a["left"] < b["right"] and b["left"] < a["right"] and a["top"] < b["bottom"] and b["top"] < a["bottom"]
 
 
+def read_all(browser, selector, member="textContent"):
+    return browser.value(f'[...document.querySelectorAll("{selector}")].map(element => element.{member})')
+
+
+def check_names(browser, names, clear, where):
+    assert [name["text"] for name in names] == read_all(browser, "h3"), where
+    width = browser.value('document.getElementById("garden").clientWidth')
+    for name in names:
+        assert name["size"] >= 10, f"{where}, {name} is too small"
+        assert name["text"] in clear, f"{where}, something shows through {name} or covers it"
+        assert 0 <= name["left"] and name["right"] <= width, f"{where}, {name} is cut off"
+        assert 0 <= name["top"] and name["bottom"] <= 0.66 * width, f"{where}, {name} is cut off"
+
+    for a, b in itertools.combinations(names, 2):
+        assert not overlap(a, b), f"{where}, {a} runs into {b}"
+
+
 def check_that_every_garden_can_be_read(browser):
-    texts = '[...document.querySelectorAll("{}")].map(element => element.{})'
-    gardens = browser.value(texts.format("nav button:not(.season)", "dataset.tip"))
+    gardens = read_all(browser, "nav button:not(.season)", "dataset.tip")
     assert len(gardens) == 6
     windows = [(*phone, 2) for phone in PHONES] + [(360, 640, 1), (568, 320, 1), (1280, 720, 1)]
     for window, garden in itertools.product(windows, gardens):
@@ -252,18 +268,18 @@ def check_that_every_garden_can_be_read(browser):
         browser.start_day(garden)
         names, clear, hearts = measure_garden(browser)
         where = f"in {garden} at {window}"
-        assert [name["text"] for name in names] == browser.value(texts.format("h3", "textContent")), where
-        width = browser.value('document.getElementById("garden").clientWidth')
-        for name in names:
-            assert name["size"] >= 10, f"{where}, {name} is too small"
-            assert name["text"] in clear, f"{where}, something shows through {name} or covers it"
-            assert 0 <= name["left"] and name["right"] <= width, f"{where}, {name} is cut off"
-            assert 0 <= name["top"] and name["bottom"] <= 0.66 * width, f"{where}, {name} is cut off"
-
-        for a, b in itertools.combinations(names, 2):
-            assert not overlap(a, b), f"{where}, {a} runs into {b}"
-
+        check_names(browser, names, clear, where)
         assert min(hearts) >= 10, f"{where}, an aiming heart is {min(hearts)} across"
+
+
+def check_the_six_gardens(browser, address):
+    browser.open(address, FRAME_SPY + EAR)
+    check_that_the_canvas_keeps_up(browser)
+    check_that_a_flash_hums_unless_muted(browser)
+    browser.open(address, STEPPER + EAR + RULER)
+    check_that_a_win_chimes_and_an_alarm_scolds(browser)
+    check_that_a_scroll_bar_goes_when_the_day_starts(browser)
+    check_that_every_garden_can_be_read(browser)
 
 
 class QuietFiles(http.server.SimpleHTTPRequestHandler):
@@ -275,7 +291,7 @@ def give_up(*_):
     raise TimeoutError("the page never did what was awaited")
 
 
-def main():
+def run(check):
     signal.signal(signal.SIGALRM, give_up)
     signal.alarm(300)
     files = functools.partial(QuietFiles, directory=os.environ["SITE"])
@@ -284,16 +300,10 @@ def main():
     with tempfile.TemporaryDirectory(ignore_cleanup_errors=True) as profile:
         browser = Browser(profile)
         try:
-            address = f"http://127.0.0.1:{server.server_port}/"
-            browser.open(address, FRAME_SPY + EAR)
-            check_that_the_canvas_keeps_up(browser)
-            check_that_a_flash_hums_unless_muted(browser)
-            browser.open(address, STEPPER + EAR + RULER)
-            check_that_a_win_chimes_and_an_alarm_scolds(browser)
-            check_that_a_scroll_bar_goes_when_the_day_starts(browser)
-            check_that_every_garden_can_be_read(browser)
+            check(browser, f"http://127.0.0.1:{server.server_port}/")
         finally:
             browser.close()
 
 
-main()
+if __name__ == "__main__":
+    run(check_the_six_gardens)

@@ -1,0 +1,131 @@
+#!/usr/bin/env python3
+"""Plays season 7 twice on the built page, for its dates, its speed, and its names on a phone."""
+import sys
+sys.dont_write_bytecode = True
+from real_browser import PHONES, RULER, STEPPER, check_names, measure_garden, read_all, run
+
+# For each day, the ticks to rest and to flare, in turn.
+CAREFUL = [
+    [80, 72, 1826, 58, 1685, 14, 1607, 72],
+    [464, 72, 509, 72, 2126, 72],
+    [133, 72, 243, 57, 1556, 11, 528, 35, 1362, 4, 564, 37],
+    [94, 72, 25, 72, 4449, 72],
+    [52, 25, 36, 7, 1738, 1, 1, 46, 53, 65, 6, 66, 1680, 6],
+    [436, 65, 135, 40, 593, 72, 312, 32, 1556, 72, 533, 7],
+]
+
+# This player wastes energy and raises an alarm every day.
+CLUMSY = [
+    [0, 100, 55, 72, 1154, 1, 671, 61, 1685, 11, 1607, 72],
+    [0, 100, 439, 72, 509, 72, 376, 1, 1749, 72],
+    [0, 100, 1, 1, 107, 72, 243, 56, 1556, 11, 528, 35, 1362, 5, 563, 37],
+    [0, 56, 28, 1, 27, 26, 18, 72, 25, 90, 4444, 72],
+    [0, 100, 27, 25, 36, 7, 1043, 1, 696, 47, 53, 65, 6, 65, 1680, 7],
+    [0, 100, 411, 65, 135, 40, 242, 1, 351, 72, 312, 32, 1555, 72, 533, 7],
+    [0, 100, 437, 72, 422, 1, 522, 72, 1726, 72, 1880, 72],
+]
+
+# The last frame is a short one, with a hair to spare for rounding. Timers run early, so that a day's
+# results come at once.
+TICKER = """
+const later = window.setTimeout;
+window.setTimeout = (wake, ms) => later(wake, Math.min(ms, 50));
+window.playTicks = async ticks => {
+  await playFrames(Math.floor(ticks / 24));
+  await playFrames(1, ticks % 24 / 0.24 + 1e-4);
+};
+"""
+
+
+def visit(browser, address, date):
+    browser.open(address, STEPPER + RULER + TICKER + f"Date.now = () => +new Date('{date}T12:00');")
+    browser.resize(360, 640)
+    browser.call("Performance.enable", timeDomain="threadTicks")
+
+
+def choose(browser, typed=None):
+    """Returns the number that was offered."""
+    browser.click("Season")
+    browser.wait_for('document.activeElement.id == "season-number"')
+    offered = browser.value("document.activeElement.value")
+    if typed:
+        browser.value("document.activeElement.select()")
+        browser.call("Input.insertText", text=typed)
+
+    return offered
+
+
+def busy_seconds(browser):
+    # This is the page's own use of the processor, which a busy machine doesn't add to.
+    return next(it["value"] for it in browser.call("Performance.getMetrics")["metrics"] if it["name"] == "ThreadTime")
+
+
+def open_day(browser, button):
+    """Returns each name in the garden that appears, and where it's painted."""
+    before = busy_seconds(browser)
+    browser.click(button)
+    browser.value("playFrames(1).then(() => (words = [], playFrames(1)))")
+    seconds = busy_seconds(browser) - before
+    assert seconds < 1, f"a garden took {seconds} s to appear"
+    names = browser.value("words")
+    check_names(browser, names, browser.value("words.filter(isOnPlainGround).map(it => it.text)"), "at dawn")
+    return names
+
+
+def play_day(browser, runs):
+    browser.click("Start")
+    for i, ticks in enumerate(runs):
+        if i % 2:
+            browser.call("Input.dispatchKeyEvent", type="keyDown", key=" ")
+        browser.value(f"playTicks({ticks})")
+        if i % 2:
+            browser.call("Input.dispatchKeyEvent", type="keyUp", key=" ")
+
+    browser.wait_for('!!document.querySelector(".notice")')
+
+
+def play_to_day_7(browser, days):
+    gardens = [open_day(browser, "Begin season")]
+    for runs in days[:6]:
+        play_day(browser, runs)
+        gardens.append(open_day(browser, "Next day"))
+
+    return gardens
+
+
+def check_that_day_7_can_be_read(browser):
+    browser.click("Start")
+    widths = []
+    for phone in PHONES:
+        browser.resize(*phone, 2)
+        names, clear, hearts = measure_garden(browser)
+        assert len(names) == 6
+        check_names(browser, names, clear, f"on day 7 at {phone}")
+        widths += hearts
+        page = browser.value("(page => [page.clientWidth, page.scrollHeight])(document.documentElement)")
+        assert page == list(phone), f"in a window of {phone}, the page was {page}"
+
+    assert min(widths) >= 10, f"an aiming heart is {min(widths)} across"
+
+
+def check_a_season(browser, address):
+    visit(browser, address, "2027-01-08")
+    assert choose(browser) == "20270108"
+
+    # Garnet's heart is on her name at dawn.
+    todays = open_day(browser, "Begin season")
+    choose(browser, "7")
+    gardens = play_to_day_7(browser, CAREFUL)
+    check_that_day_7_can_be_read(browser)
+
+    visit(browser, address, "2031-12-25")
+    assert choose(browser, "7") == "20311225"
+    assert play_to_day_7(browser, CLUMSY) == gardens, "season 7's gardens changed"
+    play_day(browser, CLUMSY[6])
+    assert read_all(browser, ".outcome") == ["Season 7: 7 days won, 3,872 points"]
+
+    choose(browser, "8")
+    assert open_day(browser, "Begin season") not in [todays, *gardens]
+
+
+run(check_a_season)
