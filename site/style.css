@@ -79,6 +79,7 @@ nav span svg { width: 0.65rem; height: 0.65rem; }
 .help dl { display: block; }
 .help dt { margin-top: 0.9rem; color: #ffc36b; font-weight: 600; }
 .help dd { margin: 0; }
+.help dd + dd { margin-top: 0.5rem; }
 
 .chooser { width: 26rem; }
 .chooser :is(h2, p) { margin: 0; }

@@ -9,7 +9,7 @@ pub view Help(on.close) {
       <dt>"One button"</dt>
       <dd>
         "Hold Space, the big button or the garden itself to spread his feathers. Time slows, and "
-        "his energy drains. Each new dive brings back a third of it."
+        "his energy drains. In the six gardens, each new dive brings back a third of it."
       </dd>
       <dt>"A mirror at his throat"</dt>
       <dd>
@@ -33,6 +33,18 @@ pub view Help(on.close) {
       <dd>
         "Any color at all alarms one, and costs {alarm_penalty} points. After {most_alarms} alarms "
         "you're chased off. Nobody can see through the round clumps of leaves, so use them."
+      </dd>
+      <dt>"Seasons"</dt>
+      <dd>
+        "A season is seven days in new gardens, which its number decides, so friends can play the "
+        "same ones. Dives bring back no energy. What's left carries over, and each night adds two "
+        "seconds, up to the three that he begins with. If it runs out, he's worn out and the day is "
+        "lost."
+      </dd>
+      <dd>
+        "A lost day ends the season, and starting over goes back to day 1. Its total adds up every "
+        "day. Your best for each number is saved when a season ends: most days won, and then most "
+        "points. Choosing a garden, pressing Season or reloading abandons it."
       </dd>
     </dl>
     <button on.click={on.close()}>"Close"</button>
