@@ -84,7 +84,7 @@ nothing. There's color exactly when the sun and the perch are in front of the fe
 is within 18° of the sun's reflection. The hue is proved too: it goes by the perch's angle from the
 feathers, less a third of the sun's, and turns from red to orange at 7° and onward every 11°.
 Rounding each direction to a tenth of a degree is only tested, against a model of a mirror, all day
-in every garden. So is where the sun, the bird and the swaying leaves are at each instant.
+in the six gardens. So is where the sun, the bird and the swaying leaves are at each instant.
 
 **Leaves block the view.** It's proved that a watcher sees leaves exactly when some point of the
 line from his throat to that watcher's eye is inside a clump. For this, his throat is taken to be at
@@ -111,9 +111,28 @@ portraits. All of this is proved:
 the rest of the day, and that the score is at most 200 for each admirer who's won.
 
 **A day ends as it should.** It's proved that the day is won exactly when every admirer is, even at
-the instant of a third alarm or of sunset. Otherwise the third alarm or sunset ends it, and nothing
-changes afterward. Only a won day has stars: one, another for no alarms, and another for at least
-170 points an admirer.
+the instant of a third alarm, of running out of energy or of sunset. Otherwise the third alarm ends
+it, or else being worn out, which happens only in a season, or else sunset. Nothing changes afterward.
+Only a won day has stars: one, another for no alarms, and another for at least 170 points an admirer.
+
+**Every garden of every season can be won with no alarm, on two seconds of energy.** This is checked
+on every call: the game plays each garden that it makes up, with perfect timing, and judges whether
+it's fair. It's proved that no garden is offered unless it passed both checks, and that he never
+begins a day with under two seconds. The checks themselves are only tested. So is that a garden is
+found at all, and in time.
+
+**A number always gives the same gardens.** It's proved that each day's garden depends only on the
+season's number and on which day it is. A test pins season 7's, since any change to how they're made
+would change every season.
+
+**The season's total is exactly the points on its days' portraits.** That's proved, and so is this:
+
+- A season begins with 720 ticks of energy. Each tick of flaring costs one, and nothing in a day
+  restores any. A night adds 480, up to 720.
+- Only a won day leads to the next, and a finished day never changes. The season is over exactly when
+  a day is lost or the seventh is won.
+- A season has a result to save exactly when it's over, and that's its days won and its total.
+- Adding a result keeps the better one for its number, and changes no other number's.
 
 **A win chimes and an alarm scolds.** It's proved that a tick's news calls for one chime for each win
 and one scolding for each alarm, and no others. What those sound like is only tested.
@@ -139,17 +158,27 @@ are the controls, pausing, the clock, the announcements' words, the dots and sav
   controls, Pause, the score and every portrait are in view together, and the garden is at least 340
   pixels wide. In windows as small as 320 by 568 and 568 by 320, the garden and its controls are still
   in view, but some portraits may be below the window.
-- Perfect timing earns three stars in every garden, and holding the button all day earns none. Every
-  dot is checked by playing its dive.
+- Perfect timing earns three stars in each of the six gardens, and holding the button all day earns
+  none. Every dot of the six is checked by playing its dive, and so are some close calls at other perches.
 - A saved record that makes no sense is ignored, and the other gardens' are shown and kept. If the
   saved text can't be read at all, the records start afresh.
 - A clump's shadow covers just what it hides, even when he's inside it.
 - test/real_browser.py plays the built page on Chromium's own frames. It checks that the canvas is
   never a frame behind the rules, and that a flash makes a sound unless it's muted. It then plays to
   the tick, and hears a win ring and an alarm rasp.
-- That script also measures every garden in those four phone windows. Names are in type of at least
+- That script also measures the six gardens in those four phone windows. Names are in type of at least
   10 pixels, each on a plate that's clear of the flowers and the other names, and aiming hearts are at
   least 10 pixels across. Both shrink again once the garden is under 288 pixels wide.
+- The 84 gardens of twelve seasons, and others at random, follow the table, are fair, and are won with
+  no alarm on at most 288 ticks. In gardens picked at random, every bird and name is wholly in the
+  picture, and clear of the others, the leaves and his flight.
+- Page tests play season 7 to the tick. They read back its energy, total, rows, portraits and best,
+  and try the number's field, abandoning, and saved seasons that make no sense.
+- In the four phone windows, day 7 is wholly in view, with its number and the total. At the end, each
+  row and its portraits can be reached by touch and by keyboard.
+- test/real_season.py plays season 7 twice, on different dates and with different flashes. It checks
+  that each name is in the same place, that each garden appears within a second, and that day 7's
+  names can be read on a phone.
 - A name goes below its perch, or in front of the bird if it would hide a clump of leaves there.
 
 Nothing checks the scenery, or the pitch of the notes.
@@ -162,11 +191,12 @@ It's all in site/src.
 |-|-|
 | The rules | angles, optics, spectrum, plane, leaves, flight, scene, garden, portrait, day, news, records |
 | The gardens, and the coach who plays the demonstration | gardens, coach |
+| Seasons, and making up their gardens | season, season_records, gardener, fairness, layout |
 | The page's state | play, sound |
-| The views | app, top_bar, garden_view, controls, gallery, notices, help |
+| The views | app, top_bar, garden_view, controls, gallery, notices, help, season_chooser, season_results, day_rows |
 | The canvas painting | hues, paint/ |
 
-The page uses Stet's look, icons, dialog and tooltips. It leaves out these parts:
+The page uses Stet's look, icons, dialog, tooltips and data_table. It leaves out these parts:
 
 - **shortcuts** reports a key's press, and flaring needs its release too.
 - **tabs** selects as the arrow keys move, so a stray key would abandon a day.
