@@ -159,7 +159,8 @@ are the controls, pausing, the clock, the announcements' words, the dots and sav
   pixels wide. In windows as small as 320 by 568 and 568 by 320, the garden and its controls are still
   in view, but some portraits may be below the window.
 - Perfect timing earns three stars in each of the six gardens, and holding the button all day earns
-  none. Every dot of the six is checked by playing its dive, and so are some close calls at other perches.
+  none. Every dot of the six is checked by playing its dive, and so are some close calls at other
+  perches.
 - A saved record that makes no sense is ignored, and the other gardens' are shown and kept. If the
   saved text can't be read at all, the records start afresh.
 - A clump's shadow covers just what it hides, even when he's inside it.

@@ -47,6 +47,11 @@ pub fn Day.new(garden: Garden, supply: Supply = :each_dive, energy: Int = full_e
   Day { garden, supply, energy, portraits: garden.watchers.map(watcher => Portrait(watcher.role)) }
 }
 
+// That's how a day in one of the six gardens is made.
+pub proof fn begins_full_by_default(garden: Garden) {
+  claim Day(garden).energy == 720 and Day(garden).supply == :each_dive
+}
+
 pub fn Day.scene(self) -> Scene { @garden.scene_at(@beat) }
 
 // Counts from 0.
