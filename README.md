@@ -59,7 +59,7 @@ have four dives each.
 - When it runs out he's worn out, and the day is lost at once. On one tick, the last win comes first,
   then a third alarm, then being worn out, then sunset.
 - A won day leads to the next. A lost day, or the seventh, ends the season. Starting over or playing
-  again goes back to day 1.
+  again goes back to day 1, with a new second try in hand.
 - Choosing a garden, pressing Season or reloading abandons the season without asking, and saves
   nothing. In one of the six gardens, pressing Season only pauses the day, until a season is begun.
 - The total adds up every day so far, including the one being played, and a lost one that's below
@@ -68,13 +68,34 @@ have four dives each.
   most points. That includes a season with no days won. Seasons never change the six gardens' records.
 - A saved season is ignored by itself if it's malformed, isn't under a season's number, or has days
   outside 0 to 7. So is one with more points than its days' admirers could give, or fewer than their
-  rivals could take. It's dropped at the next save.
+  rivals could take, allowing for one second try. It's dropped at the next save.
 
-These must always hold:
+### The second try
+
+Once in each season, the results of a lost day offer "Try this day again". It's offered however the
+day was lost, and is for that day whichever row is chosen. The season has ended by then, and has been
+saved if it's the best. Taking the second try reopens it.
+
+- He stays the night, which adds two seconds of energy, up to full. He has the same garden from dawn,
+  with all four dives. It waits for Start, and the page says "Second try" throughout.
+- Nothing that he has scored is taken back. An admirer who's won stays won, with her portrait, her
+  marks and her points, so only the others are left to win.
+- The rivals have calmed down, so it takes three new alarms to chase him off. Their portraits lose the
+  last flash, but keep the marks and the cost of the old alarms.
+- A courtship that he left unfinished starts afresh, at 0%, worth 200, with no marks.
+- A day that's won on its second try counts as won, and earns just one star. Losing it again, or
+  losing any later day, ends the season for good.
+- The day has one row, marked "second try", with its final score and ending.
+- When the season ends again, it's saved if it's the best, so a second try that goes worse leaves the
+  first result standing. Abandoning it saves nothing more.
+
+### What must always hold
 
 - Every garden of every season can be won with no alarm, on two seconds of energy.
 - A number always gives the same gardens, whatever the player does.
 - The season's total is always exactly the points on its days' portraits.
+- A season never gives more than one second try.
+- A season that doesn't use it plays and scores exactly as it would if there were none.
 
 ## The rules that it keeps
 
