@@ -31,15 +31,20 @@ pub type Day {
   pub readonly beat: Int = 0,
   pub readonly energy: Int = full_energy,
   pub readonly is_flaring: Bool = false,
+  pub readonly is_second_try: Bool = false,
+  // The alarms of a first try stay on the portraits, but no longer count toward chasing him off.
+  pub readonly old_alarms: Int = 0,
 }
   claim 0 <= @energy <= full_energy and @beat >= 0
   claim @portraits.size == @garden.watchers.size
   claim every i, watcher in @garden.watchers { @portraits[i].role == watcher.role }
+  claim @is_second_try or @old_alarms == 0
 
 pub fn Day.new(garden: Garden, supply: Supply = :each_dive, energy: Int = full_energy) -> Day {
   require 0 <= energy <= full_energy
   claim identical(result.garden, garden) and result.supply == supply
   claim (result.beat, result.energy, result.is_flaring) == (0, energy, false)
+  claim not result.is_second_try
   claim every portrait in result.portraits { portrait.points() == 0 and portrait.seen is none }
   claim every portrait in result.portraits { portrait.charm == 0 and portrait.wrong_ticks == 0 }
   claim every portrait in result.portraits { portrait.worth() == 200 and portrait.marks.is_empty() }
@@ -83,6 +88,7 @@ pub fn Day.ending(self) -> Ending? {
   // Winning the last admirer wins the day, whatever else happens at that instant.
   spec has_won = every portrait in @portraits { portrait.role == :rival or portrait.is_won() }
   spec alarms = @portraits.sum(portrait => portrait.alarms.size)
+    - if @is_second_try { @old_alarms } else { 0 }
   claim (result == :courted) == has_won
   claim (result == :chased_off) == (not has_won and alarms >= 3)
 
@@ -93,24 +99,53 @@ pub fn Day.ending(self) -> Ending? {
     == (not has_won and alarms < 3 and not is_spent and @beat < @garden.dives * 7680)
 
   if not @portraits.any(portrait => portrait.is_waiting()) { return :courted }
-  if @alarm_count() >= most_alarms { return :chased_off }
+  if @alarm_count() - @old_alarms >= most_alarms { return :chased_off }
   if @supply == :one_store and @energy == 0 { return :worn_out }
   if @beat >= @garden.sunset() { return :sunset }
   none
+}
+
+pub fn Day.is_lost(self) -> Bool { @ending() is some(:chased_off | :worn_out | :sunset) }
+
+// The same day from dawn, with all that he has scored.
+pub fn Day.second_try(self, energy: Int) -> Day {
+  require 0 < energy <= full_energy
+  claim identical(result.garden, @garden) and result.supply == @supply and result.is_second_try
+  claim (result.beat, result.energy, result.is_flaring) == (0, energy, false)
+  claim result.score() == @score() and result.old_alarms == @alarm_count()
+  claim every i, before in @portraits { identical(result.portraits[i], before.after_night()) }
+
+  // However it was lost, it isn't lost again before it has begun, or won for nothing.
+  claim if @is_lost() { result.ending() is none }
+
+  Day {
+    garden: @garden,
+    portraits: @portraits.map(portrait => portrait.after_night()),
+    supply: @supply,
+    energy,
+    is_second_try: true,
+    old_alarms: @alarm_count(),
+  }
 }
 
 pub fn Day.fine_score(self) -> Int {
   fine_points * @portraits.count(portrait => portrait.role is :admirer(_))
 }
 
-// Winning everyone earns a star. Then there's one more for no alarms, and one for a fine score.
+// Winning everyone earns a star. On a first try, there's one more for no alarms, and one for a fine
+// score.
 pub fn Day.goals(self) -> List<Bool> {
   spec is_won = @ending() == :courted
   spec is_unseen = every portrait in @portraits { portrait.alarms.is_empty() }
   spec admirers = @portraits.count(portrait => portrait.role != :rival)
-  claim result == [is_won, is_won and is_unseen, is_won and @score() >= 170 * admirers]
+  claim if not @is_second_try {
+    result == [is_won, is_won and is_unseen, is_won and @score() >= 170 * admirers]
+  }
+
+  claim if @is_second_try { result == [is_won] }
 
   has_won = @ending() == :courted
+  if @is_second_try { return [has_won] }
   [has_won, has_won and @alarm_count() == 0, has_won and @score() >= @fine_score()]
 }
 
@@ -118,7 +153,8 @@ pub fn Day.stars(self) -> Int {
   spec is_unseen = every portrait in @portraits { portrait.alarms.is_empty() }
   spec admirers = @portraits.count(portrait => portrait.role != :rival)
   claim if @ending() != :courted { result == 0 }
-  claim if @ending() == :courted {
+  claim if @ending() == :courted and @is_second_try { result == 1 }
+  claim if @ending() == :courted and not @is_second_try {
     result == 1 + (if is_unseen { 1 } else { 0 }) + (if @score() >= 170 * admirers { 1 } else { 0 })
   }
 
@@ -128,6 +164,7 @@ pub fn Day.stars(self) -> Int {
 pub fn Day.tick(edit self, is_held: Bool) {
   spec was_over = old @ending() is not none
   claim identical(@garden, old @garden) and @supply == old @supply
+  claim @is_second_try == old @is_second_try and @old_alarms == old @old_alarms
   claim if was_over { identical(self, old self) }
   claim if not was_over { @is_flaring == (is_held and old @energy > 0) }
   claim if not was_over and @supply == :one_store {

@@ -1,5 +1,6 @@
 import ./flight { Flight }
 import ./garden { Bough, Role, Watcher }
+import ./optics { Hue }
 import ./plane { Spot }
 
 // The fan crosses the open perch on every dive, and the other is buried in leaves.
@@ -140,4 +141,68 @@ test "being worn out beats sunset on the same tick" {
   day.run(4 * 1920 - 1, false)
   day.run(4, true)
   expect day.beat == day.garden.sunset() and day.ending() == ending
+}
+
+// Each flash is one tick of orange at the open perch.
+fn Day.flash(edit self, times: Int) {
+  for _ in 0..times {
+    expect @ending() is none
+    @wait_for(:color(:orange))
+    @tick(true)
+    @tick(false)
+  }
+}
+
+test "a second try keeps the cost of the old alarms, and takes three new ones to end" {
+  old_alarms = each(0..=3)
+  var day = hopeless_day().on_one_store(720)
+  day.flash(old_alarms)
+  day.run(4 * 1920, false)
+  expect day.is_lost()
+  day = day.second_try(480)
+  expect (day.beat, day.energy, day.score()) == (0, 480, -100 * old_alarms)
+  expect day.portraits[1].seen is none and not day.is_flaring
+  day.flash(3)
+  expect day.ending() == :chased_off and day.score() == -100 * old_alarms - 300
+}
+
+test "a flash that ended with four alarms leaves him three new ones too" {
+  var day = day_with([(:admirer(:gold), buried_perch), (:rival, open_perch), (:rival, open_perch)])
+  day.flash(2)
+  expect day.ending() == :chased_off and day.alarm_count() == 4
+  day = day.second_try(720)
+  day.flash(2)
+  expect day.ending() == :chased_off and day.score() == -800
+}
+
+// Shows the open perch so many ticks of one hue, in as many flashes as that takes.
+fn Day.show_hue(edit self, hue: Hue, ticks: Int) {
+  for _ in 0..ticks {
+    while @garden.scene_at(@beat + 1).sight_from(open_perch) != :color(hue) {
+      expect @ending() is none
+      @tick(false)
+    }
+
+    @tick(true)
+  }
+}
+
+test "on a second try, an admirer who's won stays won, and an unfinished courtship starts afresh" {
+  var day = day_with([(:admirer(:orange), open_perch), (:admirer(:gold), open_perch)])
+  day.show_hue(:red, 20)
+  day.show_hue(:orange, 72)
+  day.show_hue(:gold, 71)
+  day.run(4 * 1920, false)
+  expect day.ending() == :sunset and day.score() == 190
+  expect day.portraits[1].charm == 71 and day.portraits[1].worth() == 154
+  var again = day.second_try(720)
+  expect again.portraits == [day.portraits[0], Portrait(:admirer(:gold))]
+
+  // The first admirer's hue wins nothing more, and is a wrong one for the second.
+  again.show_hue(:orange, 72)
+  again.show_hue(:gold, 71)
+  expect again.ending() is none and again.score() == 190
+  again.show_hue(:gold, 1)
+  expect again.ending() == :courted and again.score() == 190 + 164
+  expect again.goals() == [true] and again.stars() == 1
 }

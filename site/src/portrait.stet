@@ -87,6 +87,20 @@ pub fn Portrait.points(self) -> Int {
   if @is_won() { @worth() } else { -alarm_penalty * @alarms.size }
 }
 
+// What's left of it for a second try at the day.
+pub fn Portrait.after_night(self) -> Portrait {
+  claim result.role == @role and result.points() == @points() and result.alarms == @alarms
+  claim if @is_won() { identical(result, self) }
+
+  // An unfinished courtship starts afresh, and a rival has calmed down.
+  claim if not @is_won() {
+    result.charm == 0 and result.wrong_ticks == 0 and result.worth() == 200
+      and result.marks.is_empty() and result.seen is none and result.glimpses.is_empty()
+  }
+
+  if @is_won() { self } else { Portrait { role: @role, alarms: @alarms } }
+}
+
 // Clears the picture for a new flash.
 pub fn Portrait.blink(edit self) {
   claim @points() == old @points()
