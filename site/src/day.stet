@@ -38,7 +38,7 @@ pub type Day {
   claim 0 <= @energy <= full_energy and @beat >= 0
   claim @portraits.size == @garden.watchers.size
   claim every i, watcher in @garden.watchers { @portraits[i].role == watcher.role }
-  claim @is_second_try or @old_alarms == 0
+  claim if @is_second_try { @old_alarms >= 0 } else { @old_alarms == 0 }
 
 pub fn Day.new(garden: Garden, supply: Supply = :each_dive, energy: Int = full_energy) -> Day {
   require 0 <= energy <= full_energy
@@ -119,7 +119,7 @@ pub fn Day.second_try(self, energy: Int) -> Day {
   claim if @is_lost() { result.ending() is none }
 
   Day {
-    garden: @garden,
+    garden: copy @garden,
     portraits: @portraits.map(portrait => portrait.after_night()),
     supply: @supply,
     energy,

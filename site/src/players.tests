@@ -7,6 +7,7 @@ pub data Player {
   waste: Int = 0,
   // Ticks of wrong hues, all shown to one admirer before she's won.
   wrong_ticks: Int = 0,
+  // An earlier try's alarms don't count.
   alarms: Int = 0,
   // He stops courting after this many.
   wins: Int = 4,
@@ -28,7 +29,8 @@ pub fn Player.presses(self, dawn: Day) -> List<Bool> {
     is_opening = coach.should_flare(day)
     is_held = match seers {
       [] => wasted < @waste
-      [i] if day.portraits[i].role == :rival => not day.is_flaring and day.alarm_count() < @alarms
+      [i] if day.portraits[i].role == :rival =>
+        not day.is_flaring and day.alarm_count() < dawn.alarm_count() + @alarms
       [i] if not is_opening => i == last_won and day.portraits[i].wrong_ticks < @wrong_ticks
       else => is_opening and day.portraits.count(it => it.is_won()) < @wins
     }

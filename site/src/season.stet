@@ -1,4 +1,4 @@
-// Seven days in a row, on one store of energy.
+// Seven days in a row, on one store of energy, with a second try at one of them.
 import unicode
 import ./day { Day, full_energy, ticks_per_second }
 import ./gardener { DayNumber, SeasonNumber, days_per_season, garden_for }
@@ -21,10 +21,12 @@ pub type Season {
   // The number alone decides the gardens, whatever the player has done.
   claim identical(@today.garden, garden_for(@number, @earlier.size + 1))
   claim every i, day in @earlier { identical(day.garden, garden_for(@number, i + 1)) }
+  claim @earlier.count(day => day.is_second_try) + (if @today.is_second_try { 1 } else { 0 }) <= 1
 
 pub fn Season.new(number: SeasonNumber) -> Season {
   claim result.number == number and result.earlier.is_empty() and result.total() == 0
   claim (result.today.beat, result.today.energy) == (0, 720)
+  claim not result.has_used_second_try()
 
   Season { number, today: Day(garden_for(number, 1), supply: :one_store) }
 }
@@ -52,10 +54,23 @@ pub fn Season.is_over(self) -> Bool {
   ending != :courted or @day_number() == days_per_season
 }
 
+fn Season.has_used_second_try(self) -> Bool {
+  claim result == @days().any(day => day.is_second_try)
+
+  @today.is_second_try or @earlier.any(day => day.is_second_try)
+}
+
+pub fn Season.offers_second_try(self) -> Bool {
+  claim result == (@is_over() and @days_won() < 7 and not @has_used_second_try())
+
+  @today.is_lost() and not @has_used_second_try()
+}
+
 pub fn Season.tick(edit self, is_held: Bool) -> List<News> {
   claim @number == old @number and identical(@earlier, old @earlier)
   claim @total() == old @total() + result.sum(item => item.points)
   claim @today.energy <= old @today.energy
+  claim @today.is_second_try == old @today.is_second_try
 
   news.tick(edit @today, is_held)
 }
@@ -71,12 +86,30 @@ pub fn Season.pass_night(edit self) {
   // However the last day went, he never wakes with less than the next garden needs.
   claim if goes_on { @today.energy >= 480 }
 
-  if @today.ending() is none or @is_over() { return }
-  morning = Day(
-    garden_for(@number, @day_number() + 1),
-    supply: :one_store,
-    energy: min(full_energy, @today.energy + energy_per_night),
-  )
+  // A night neither uses the second try nor gives it back.
+  claim @has_used_second_try() == old @has_used_second_try()
+  claim if goes_on { not @today.is_second_try }
 
+  if @today.ending() is none or @is_over() { return }
+  garden = garden_for(@number, @day_number() + 1)
+  morning = Day(garden, supply: :one_store, energy: @rested_energy())
   @earlier.push(replace(edit @today, morning))
 }
+
+// He stays the night, and has the day that he lost again.
+pub fn Season.try_again(edit self) {
+  spec is_offered = old @offers_second_try()
+  claim @number == old @number and identical(@earlier, old @earlier)
+  claim if not is_offered { identical(self, old self) }
+  claim if is_offered { @today.is_second_try and @today.beat == 0 and not @is_over() }
+  claim if is_offered { @today.energy == min(720, old @today.energy + 480) }
+  claim if is_offered { identical(@today, (old @today).second_try(@today.energy)) }
+
+  // Taking it costs him no points and gains him none, and leaves him what the garden needs.
+  claim @total() == old @total() and @days_won() == old @days_won()
+  claim if is_offered { @today.energy >= 480 }
+
+  if @offers_second_try() { @today = @today.second_try(@rested_energy()) }
+}
+
+fn Season.rested_energy(self) -> Int { min(full_energy, @today.energy + energy_per_night) }

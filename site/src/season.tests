@@ -1,3 +1,4 @@
+import ./coach
 import ./day { Ending }
 import ./players { Player }
 
@@ -89,4 +90,76 @@ test "a night doesn't cut a day short" {
   _ = season.tick(true)
   season.pass_night()
   expect season.day_number() == 1 and season.today.energy == 719
+}
+
+const idler = Player { wins: 0 }
+
+test "a second try is offered however the day was lost, and begins with a night's energy" {
+  (player, ending, energy, score) = each(
+    (idler, Ending.sunset, 720, 0),
+    (Player { wins: 0, waste: 620 }, Ending.sunset, 580, 0),
+    (Player { wins: 0, waste: 720 }, Ending.worn_out, 480, 0),
+    (Player { wins: 0, alarms: 3 }, Ending.chased_off, 720, -300),
+  )
+
+  var season = Season(7)
+  season.play(player)
+  expect season.today.ending() == ending and season.is_over() and season.offers_second_try()
+  season.try_again()
+  expect not season.is_over() and not season.offers_second_try()
+  expect season.today.garden == Season(7).today.garden and season.day_number() == 1
+  expect (season.today.beat, season.today.energy, season.total()) == (0, energy, score)
+  season.play(Player {})
+  expect season.days_won() == 1 and season.today.stars() == 1 and season.total() == score + 600
+}
+
+test "there's no second try before a day is lost, or after it has been used" {
+  var season = Season(7)
+  season.expect_no_second_try()
+  season.play(Player {})
+  season.expect_no_second_try()
+  season.pass_night()
+  season.play(idler)
+  season.try_again()
+  season.expect_no_second_try()
+
+  // He loses that day again, or else one of the next two.
+  for _ in 0..each(0, 1, 2) {
+    season.play(Player {})
+    season.pass_night()
+    expect not season.today.is_second_try
+  }
+
+  season.play(idler)
+  expect season.is_over() and season.days().count(day => day.is_second_try) == 1
+  season.expect_no_second_try()
+}
+
+fn Season.expect_no_second_try(self) {
+  var tried = copy self
+  tried.try_again()
+  expect not @offers_second_try() and tried == self
+}
+
+// He plays as the coach would on a first try, so whoever is already won takes the same energy.
+test "whatever a first try leaves to do can be done with no alarm, on two seconds" (
+  number: SeasonNumber,
+  day: DayNumber,
+  courting: u8,
+) {
+  set_time_limit(5m)
+  var fresh = Day(garden_for(number, day), supply: :one_store), first = copy fresh
+  while first.ending() is none {
+    first.tick(720 - first.energy < Int(courting) % 216 and coach.should_flare(first))
+  }
+
+  var second = first.second_try(480)
+  while second.ending() is none {
+    expect fresh.ending() is none
+    is_held = coach.should_flare(fresh)
+    fresh.tick(is_held)
+    second.tick(is_held)
+  }
+
+  expect second.ending() == :courted and second.alarm_count() == 0
 }
