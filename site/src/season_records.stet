@@ -58,14 +58,17 @@ pub fn read(text: Str) -> SeasonRecords? {
 
 // Points that nobody could earn would keep every real result from being the best.
 fn Outcome.is_within_reach(self) -> Bool {
-  var fewest = 0, most = 0
+  var fewest = 0, most = 0, worst_try = 0
   for played in 1..=min(@days_won + 1, days_per_season) {
     plan = plan_for(played)
     most += plan.admirers * (win_points + best_bonus)
 
     // Every rival may see the flash that ends the day.
-    fewest -= (most_alarms - 1 + plan.rivals) * alarm_penalty
+    cost = (most_alarms - 1 + plan.rivals) * alarm_penalty
+    fewest -= cost
+    worst_try = max(worst_try, cost)
   }
 
-  fewest <= @points <= most
+  // A second try can raise a day's alarms all over again, but wins nobody twice.
+  fewest - worst_try <= @points <= most
 }
