@@ -109,6 +109,14 @@ nav span svg { width: 0.65rem; height: 0.65rem; }
   font-size: 0.8125rem;
 }
 
+/* This stays up all day, above the highest perch, and a press on it is a press on the garden. */
+.tag.second-try {
+  inset: 0.4rem auto auto 0.6rem;
+  color: #ffc36b;
+  background: #0a191edd;
+  pointer-events: none;
+}
+
 .controls {
   grid-area: controls;
   align-self: start;

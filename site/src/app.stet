@@ -23,6 +23,7 @@ view Page() {
       if play.phase == :waiting and play.this_season is some(season) {
         <p class="tag">"Season {season.number}"</p>
       }
+      if play.today.is_second_try { <p class="tag second-try">"Second try"</p> }
     </div>
     if play.phase != :demonstration { <Controls/> }
     <Notice/>

@@ -295,6 +295,7 @@ test "a phone shows the whole of a season's last day, and then all seven rows an
   helpers.finish_day(tab, edit model, Player {})
   expect tab.texts(css(".outcome"))
     == ["Season 7: 7 days won, {model.total().with_commas()} points"]
+  expect tab.texts(css(".season-results > footer button")) == ["Play again"]
   for (width, height) in phone_windows {
     tab.resize(width, height)
     expect not tab.overflows_horizontally(css("html, .season-results, .gallery > header"))

@@ -99,7 +99,12 @@ pub fn play_day(tab: BrowserTab, edit model: Season, player: Player) {
 }
 
 pub fn finish_day(tab: BrowserTab, edit model: Season, player: Player) {
-  presses = player.presses(model.today)
+  play_ticks(tab, edit model, player.presses(model.today))
+  wait(1600ms)
+  model.pass_night()
+}
+
+pub fn play_ticks(tab: BrowserTab, edit model: Season, presses: [Bool]) {
   for i, is_held in presses {
     _ = model.tick(is_held)
     if presses.get(i + 1) == is_held { continue }
@@ -111,8 +116,6 @@ pub fn finish_day(tab: BrowserTab, edit model: Season, player: Player) {
   }
 
   tab.set_frame_rate(10)
-  wait(1600ms)
-  model.pass_night()
 }
 
 // The frames get shorter as the beat gets near, so that none runs past it.
@@ -126,3 +129,24 @@ fn run_until(tab: BrowserTab, beat: Int, pace: Int) {
     wait(1s / rate * (rate * ticks / 240))
   }
 }
+
+pub fn rows(tab: BrowserTab) -> List<Text> {
+  List.filled_by(tab.count(css("tbody tr")), i => {
+    row = "tbody tr:nth-child({i + 1})"
+    stars = tab.count(css("{row} .earned"))
+    expect tab.name_of(css("{row} .stars")) == stars.with_noun("star", "stars")
+    "{tab.texts(css(row)).join("")}, {stars}"
+  })
+}
+
+pub fn best(tab: BrowserTab) -> Text { tab.texts(css(".best")).join("") }
+
+pub fn best_offered(tab: BrowserTab, typed: Str) -> Text {
+  tab.click("Season")
+  tab.type("Season number", typed)
+  offered = tab.texts(css(".chooser .best")).join("")
+  tab.click("Cancel")
+  offered
+}
+
+pub fn points(tab: BrowserTab) -> Text { tab.texts(css(".portrait .points")).join(" ") }

@@ -81,6 +81,7 @@ test "a day that ends with admirers waiting earns no stars" {
   wait(34s)
   expect tab.is_visible("The day is over") and tab.is_visible("200 points")
   expect tab.count(css(".results .earned")) == 0 and not tab.is_visible("Next garden")
+  expect tab.texts(css(".results button")) == ["Play again"]
   expect tab.stored(:local, "records") is none
   tab.click("Play again")
   expect score(tab) == "0" and tab.is_enabled("Hold to flare")

@@ -79,6 +79,11 @@ pub fn pass_night() {
   wait_at_dawn()
 }
 
+pub fn try_again() {
+  if edit @this_season is some(played) { played.try_again() }
+  wait_at_dawn()
+}
+
 pub fn look_back(day: Int) { @chosen_day = day }
 
 fn wait_at_dawn() {

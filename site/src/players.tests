@@ -11,6 +11,10 @@ pub data Player {
   alarms: Int = 0,
   // He stops courting after this many.
   wins: Int = 4,
+  // Ticks of her own hue for the admirer who gets the wrong ones, even if he has stopped courting.
+  charm: Int = 0,
+  // He passes up any opening at which a second admirer would see color.
+  is_discreet: Bool = false,
 }
 
 // Whether he holds the button at each tick, from dawn until the day ends.
@@ -32,6 +36,8 @@ pub fn Player.presses(self, dawn: Day) -> List<Bool> {
       [i] if day.portraits[i].role == :rival =>
         not day.is_flaring and day.alarm_count() < dawn.alarm_count() + @alarms
       [i] if not is_opening => i == last_won and day.portraits[i].wrong_ticks < @wrong_ticks
+      [i] if i == last_won and day.portraits[i].charm < @charm => true
+      [_, _, ..] if @is_discreet => false
       else => is_opening and day.portraits.count(it => it.is_won()) < @wins
     }
 

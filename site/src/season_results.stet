@@ -7,6 +7,7 @@ import ./season { Season }
 
 pub view SeasonResults(season: Season) {
   ending = season.today.ending() else return
+  can_try_again = season.offers_second_try()
 
   <section class="notice season-results">
     <hgroup>
@@ -19,7 +20,16 @@ pub view SeasonResults(season: Season) {
     </hgroup>
     <DayRows season={season}/>
     <footer>
-      <button class="primary" autofocus on.click={play.start()}>"Play again"</button>
+      <button
+        class.primary={not can_try_again}
+        autofocus={not can_try_again}
+        on.click={play.start()}
+      >
+        "Play again"
+      </button>
+      if can_try_again {
+        <button class="primary" autofocus on.click={play.try_again()}>"Try this day again"</button>
+      }
     </footer>
   </section>
 }

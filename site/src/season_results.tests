@@ -1,29 +1,10 @@
 import test_tabs { BrowserTab, css }
-import ./helpers { choose_season, energy, marks, open_page, play_day, standing }
+import ./helpers {
+  best, best_offered, choose_season, energy, marks, open_page, play_day, points, rows, standing,
+}
 import ./players { Player }
 
 with test_tabs
-
-fn rows(tab: BrowserTab) -> List<Text> {
-  List.filled_by(tab.count(css("tbody tr")), i => {
-    row = "tbody tr:nth-child({i + 1})"
-    stars = tab.count(css("{row} .earned"))
-    expect tab.name_of(css("{row} .stars")) == stars.with_noun("star", "stars")
-    "{tab.texts(css(row)).join("")}, {stars}"
-  })
-}
-
-fn best(tab: BrowserTab) -> Text { tab.texts(css(".best")).join("") }
-
-fn best_offered(tab: BrowserTab, typed: Str) -> Text {
-  tab.click("Season")
-  tab.type("Season number", typed)
-  offered = tab.texts(css(".chooser .best")).join("")
-  tab.click("Cancel")
-  offered
-}
-
-fn points(tab: BrowserTab) -> Text { tab.texts(css(".portrait .points")).join(" ") }
 
 test "being worn out on day 1 ends the season, and playing again begins it afresh" {
   set_time_limit(3m)
