@@ -332,6 +332,7 @@ progress::-moz-progress-bar { background: var(--fill); }
   text-decoration: underline;
 }
 
+.season-results td small { color: #ffc36b; }
 .season-results th { background: var(--panel); }
 .season-results tr { --row-background: var(--panel); }
 .season-results tr:has([aria-current="true"]) { --row-background: #2f5560; }

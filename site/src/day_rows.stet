@@ -6,7 +6,7 @@ import ./day { Ending }
 import ./play
 import ./season { Season }
 
-data DayRow { day: Int, score: Int, stars: Int, ending: Text }
+data DayRow { day: Int, score: Int, stars: Int, ending: Text, is_second_try: Bool }
 DayRow is fields.Fields
 
 table word_for(ending: Ending) -> Str {
@@ -25,6 +25,7 @@ fn rows_of(season: Season) -> List<DayRow> {
       score: day.score(),
       stars: day.stars(),
       ending: word_for(ending),
+      is_second_try: day.is_second_try,
     })
   }
 
@@ -62,6 +63,9 @@ view Cell(row: DayRow, field: Str) {
         <i class.earned={star < row.stars}><Icon name={icons.star}/></i>
       }
     </span>
-    else => "{row.ending}"
+    else => {
+      "{row.ending}"
+      if row.is_second_try { " " <small>"second try"</small> }
+    }
   }
 }

@@ -45,6 +45,8 @@ pub table headline(ending: Ending) -> Str {
   :sunset     => "The day is over"
 }
 
+pub view OneStarNote() { <p class="one-star muted">"A second try earns just one star."</p> }
+
 view Results(day: Day) {
   ending = day.ending() else return
   can_go_on = ending == :courted and play.garden_index + 1 < gardens.size
@@ -66,6 +68,7 @@ view Results(day: Day) {
         </li>
       }
     </ul>
+    if day.is_second_try { <OneStarNote/> }
     <footer>
       if play.this_season is not none {
         <button class="primary" autofocus on.click={play.pass_night()}>"Next day"</button>

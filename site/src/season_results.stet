@@ -1,7 +1,7 @@
 // The end of a season, and the best result for its number.
 import ./day_rows { DayRows }
 import ./gardener { SeasonNumber }
-import ./notices { headline }
+import ./notices { OneStarNote, headline }
 import ./play
 import ./season { Season }
 
@@ -17,6 +17,8 @@ pub view SeasonResults(season: Season) {
         <b>{season.total().with_commas()}</b> " points"
       </p>
       <SeasonBest number={season.number}/>
+      // Day 7 has no results of its own.
+      if ending == :courted and season.today.is_second_try { <OneStarNote/> }
     </hgroup>
     <DayRows season={season}/>
     <footer>

@@ -11,6 +11,7 @@ with test_tabs
 
 const idler = Player { wins: 0 }
 const offer = "Try this day again"
+const why = "A second try earns just one star."
 
 // Plays a day for each player, and stops at the last one's results.
 fn play_days(players: [Player]) -> (BrowserTab, Season) {
@@ -57,10 +58,32 @@ test "a lost day's second try waits at dawn in the same garden, and a win leads 
   tab.click("Resume")
   finish_day(tab, edit model, Player {})
   expect tab.is_visible("Second try") and tab.is_visible("600 points")
-  expect tab.texts(css(".results .earned")) == ["Win every admirer"]
+  expect tab.texts(css(".results .earned")) == ["Win every admirer"] and tab.is_visible(why)
   expect buttons(tab) == ["Next day"]
   tab.click("Next day")
   expect standing(tab) == "Day 2 of 7, Total 600, Score 0" and not tab.is_visible("Second try")
+}
+
+test "a day that's won on its second try has one row and one star, and a later loss is for good" {
+  set_time_limit(10m)
+  var (tab, model) = play_days([Player { wrong_ticks: 70 }])
+  expect buttons(tab) == ["Next day"] and not tab.is_visible(why)
+  tab.click("Next day")
+  play_day(tab, edit model, Player { wins: 0, waste: 720 })
+  expect tab.is_visible("He's worn out")
+  try_again(tab, edit model)
+  expect energy(tab) == 480 and standing(tab) == "Day 2 of 7, Total 565, Score 0"
+  play_day(tab, edit model, Player { waste: 400 - 216 })
+  tab.click("Next day")
+  expect energy(tab) == 560 and standing(tab) == "Day 3 of 7, Total 1,165, Score 0"
+
+  play_day(tab, edit model, idler)
+  expect buttons(tab) == ["Play again"] and outcome(tab) == "Season 7: 2 days won, 1,165 points"
+  expect rows(tab) == ["Day 1 565 Won, 3", "Day 2 600 Won second try, 1", "Day 3 0 Sunset, 0"]
+  tab.click("Play again")
+  model = Season(7)
+  play_day(tab, edit model, idler)
+  expect buttons(tab) == ["Play again", offer]
 }
 
 test "an unfinished courtship starts afresh" {
@@ -105,7 +128,7 @@ test "losing the second try ends the season for good, and leaves a better first 
   play_day(tab, edit model, Player { wins: 0, alarms: 3 })
   expect tab.is_visible("Chased out of the garden") and tab.count(css(".alarm")) == 3
   expect outcome(tab) == "Season 7: 0 days won, -300 points"
-  expect rows(tab) == ["Day 1 -300 Chased off, 0"]
+  expect rows(tab) == ["Day 1 -300 Chased off second try, 0"] and not tab.is_visible(why)
   expect buttons(tab) == ["Play again"] and tab.is_focused("Play again")
   tab.reload()
   expect best_offered(tab, "7") == "Your best for this number is 0 days and 0 points."
