@@ -231,6 +231,10 @@ progress::-moz-progress-bar { background: var(--fill); }
   background: var(--sight);
 }
 
+/* Two tries can leave more marks than fit on one line. */
+.facts > .standing:has(.alarm) { align-items: baseline; }
+.standing > :has(.alarm) { white-space: normal; }
+
 /* Her worth is only a prospect, so it's quiet beside the points. The row stays when she's won. */
 .prospect { min-height: 1.2em; }
 .worth { font-style: italic; }
@@ -330,9 +334,11 @@ progress::-moz-progress-bar { background: var(--fill); }
   color: #ffc36b;
   font-size: inherit;
   text-decoration: underline;
+  white-space: nowrap;
 }
 
-.season-results td small { color: #ffc36b; }
+.season-results td:has(small) { line-height: 0.9; white-space: normal; }
+.season-results td small { color: #ffc36b; white-space: nowrap; }
 .season-results th { background: var(--panel); }
 .season-results tr { --row-background: var(--panel); }
 .season-results tr:has([aria-current="true"]) { --row-background: #2f5560; }
@@ -449,5 +455,6 @@ progress::-moz-progress-bar { background: var(--fill); }
   .season-results h2 { font-size: 1.25rem; line-height: 1.2; }
   .season-results hgroup p { font-size: 0.8125rem; line-height: 1.3; }
   .season-results :is(th, td) { height: 1.75rem; }
+  .season-results:has(.one-star) :is(th, td) { height: 1.625rem; }
   .season-results footer button { height: 2.5rem; min-height: 0; }
 }

@@ -180,7 +180,7 @@ fn open_phone(garden: Str, width: Int, height: Int, has_touch: Bool = true) -> B
 fn expect_whole_game_in_window(tab: BrowserTab, width: Int, height: Int) {
   parts = "#garden, .gauge, #flare, [aria-label=Pause], .score, .portrait, nav button"
     + ", .gallery h2, .season-total"
-  expect_in_window(tab, parts, width, height)
+  expect_in_window(tab, parts + ", .second-try", width, height)
   expect tab.bounding_box(css("#garden")).width >= 340.0
   expect not tab.overflows_horizontally(css("html, .gauge, #flare, .portrait, .facts"))
   boxes = tab.bounding_boxes(css(parts))
@@ -264,9 +264,7 @@ fn expect_portraits_to_be_whole(tab: BrowserTab, garden: Garden) {
   }
 }
 
-// One season is played through, with the window changed at each point that's looked at.
-test "a phone shows the whole of a season's last day, and then all seven rows and their portraits" {
-  set_time_limit(15m)
+fn open_day_7_on_phone() -> (BrowserTab, Season) {
   tab = open_phone("First Light", 360, 640)
   choose_season(tab, "7")
   var model = Season(7)
@@ -275,6 +273,67 @@ test "a phone shows the whole of a season's last day, and then all seven rows an
     tab.click("Next day")
   }
 
+  (tab, model)
+}
+
+// One season is played through, with the window changed at each point that's looked at.
+test "a phone shows the whole of a season's last day, and then all seven rows and their portraits" {
+  set_time_limit(15m)
+  var (tab, model) = open_day_7_on_phone()
+  expect_day_7_to_fit(tab, model)
+  helpers.finish_day(tab, edit model, Player {})
+  expect tab.texts(css(".outcome"))
+    == ["Season 7: 7 days won, {model.total().with_commas()} points"]
+  expect_results_to_fit(tab, model, ["Play again"])
+}
+
+test "a phone shows both buttons after a lost day 7, and then the whole of its second try" {
+  set_time_limit(15m)
+  var (tab, model) = open_day_7_on_phone()
+  play_day(tab, edit model, Player { wins: 0 })
+  expect_results_to_fit(tab, model, ["Play again", "Try this day again"])
+  tab.tap("Try this day again")
+  model.try_again()
+  expect tab.is_visible("Second try")
+  expect_day_7_to_fit(tab, model)
+  expect tab.is_visible("Second try")
+  helpers.finish_day(tab, edit model, Player {})
+  expect tab.texts(css(".outcome")) == ["Season 7: 7 days won, 4,573 points"]
+  expect helpers.rows(tab).last() == "Day 7 800 Won second try, 1"
+  expect tab.is_visible("A second try earns just one star.")
+  expect_results_to_fit(tab, model, ["Play again"])
+}
+
+test "a phone has room for the alarms of both tries, and for the longest row" {
+  set_time_limit(10m)
+  var (tab, model) = open_day_7_on_phone()
+  play_day(tab, edit model, Player { wins: 0, alarms: 3 })
+  tab.tap("Try this day again")
+  model.try_again()
+  tab.click("Start")
+
+  // The last press would chase him off.
+  presses = (Player { wins: 0, alarms: 3 }).presses(model.today)
+  helpers.play_ticks(tab, edit model, presses[..presses.size - 1])
+  tab.click("Pause")
+  expect tab.count(css("#portrait-Rufus .alarm")) == 5
+  for (width, height) in phone_windows {
+    tab.resize(width, height)
+    tab.click("Resume")
+    expect_whole_game_in_window(tab, width, height)
+    tab.click("Pause")
+  }
+
+  tab.click("Resume")
+  helpers.play_ticks(tab, edit model, [true])
+  wait(1600ms)
+  expect tab.count(css("#portrait-Rufus .alarm")) == 6
+  expect helpers.rows(tab).last() == "Day 7 -600 Chased off second try, 0"
+  expect_results_to_fit(tab, model, ["Play again"])
+}
+
+// This starts the day, and plays none of it.
+fn expect_day_7_to_fit(tab: BrowserTab, model: Season) {
   for (width, height) in phone_windows {
     tab.resize(width, height)
     expect_whole_game_in_window(tab, width, height)
@@ -292,15 +351,15 @@ test "a phone shows the whole of a season's last day, and then all seven rows an
   }
 
   tab.resize(360, 640)
-  helpers.finish_day(tab, edit model, Player {})
-  expect tab.texts(css(".outcome"))
-    == ["Season 7: 7 days won, {model.total().with_commas()} points"]
-  expect tab.texts(css(".season-results > footer button")) == ["Play again"]
+}
+
+fn expect_results_to_fit(tab: BrowserTab, model: Season, buttons: [Str]) {
+  expect tab.texts(css(".season-results > footer button")).join(", ") == buttons.join(", ")
   for (width, height) in phone_windows {
     tab.resize(width, height)
-    expect not tab.overflows_horizontally(css("html, .season-results, .gallery > header"))
+    expect not tab.overflows_horizontally(css("html, .season-results, .gallery > header, .facts"))
     expect_rows_to_be_reached_by_touch(tab, model, width, height)
-    expect_rows_to_be_reached_by_keyboard(tab, model, width, height)
+    expect_rows_to_be_reached_by_keyboard(tab, model, buttons, width, height)
   }
 }
 
@@ -312,7 +371,7 @@ fn expect_portraits_of(tab: BrowserTab, day: Day) {
 fn expect_rows_to_be_reached_by_touch(tab: BrowserTab, season: Season, width: Int, height: Int) {
   for i, day in season.days() {
     tab.tap(css("tbody tr:nth-child({i + 1})"))
-    expect_in_window(tab, "tbody tr", width, height)
+    expect_in_window(tab, "tbody tr, .season-results > footer button", width, height)
     expect_portraits_of(tab, day)
   }
 
@@ -321,7 +380,13 @@ fn expect_rows_to_be_reached_by_touch(tab: BrowserTab, season: Season, width: In
   tab.scroll_by(css(".score"), 0.0, -2000.0)
 }
 
-fn expect_rows_to_be_reached_by_keyboard(tab: BrowserTab, season: Season, width: Int, height: Int) {
+fn expect_rows_to_be_reached_by_keyboard(
+  tab: BrowserTab,
+  season: Season,
+  buttons: [Str],
+  width: Int,
+  height: Int,
+) {
   tab.focus("Play again")
   for i, day in reverse season.days() {
     tab.press("shift+tab")
@@ -330,8 +395,14 @@ fn expect_rows_to_be_reached_by_keyboard(tab: BrowserTab, season: Season, width:
     expect_portraits_of(tab, day)
   }
 
-  // Tab goes past the other rows and Play again.
-  for _ in 0..8 { tab.press("tab") }
+  // Tab goes past the other rows, and then to each button.
+  for _ in 0..6 { tab.press("tab") }
+  for button in buttons {
+    tab.press("tab")
+    expect tab.is_focused(button)
+  }
+
+  tab.press("tab")
   expect tab.is_focused(css(".gallery"))
   expect_in_window(tab, ".portrait", width, height)
 }
