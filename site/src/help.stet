@@ -46,6 +46,17 @@ pub view Help(on.close) {
         "day. Your best for each number is saved when a season ends: most days won, and then most "
         "points. Choosing a garden, pressing Season or reloading abandons it."
       </dd>
+      <dt>"A second try"</dt>
+      <dd>
+        "Once in each season, you can try the day that you lost again. He stays the night, which "
+        "adds two seconds of energy, and has the same garden from dawn. Nothing that he has scored "
+        "is taken back, so admirers who are won stay won, and old alarms still cost their points."
+      </dd>
+      <dd>
+        "It takes {most_alarms} new alarms to chase him off, and an unfinished courtship starts "
+        "afresh. A day won this way leads on as usual, but earns just one star. The next loss ends "
+        "the season for good."
+      </dd>
     </dl>
     <button on.click={on.close()}>"Close"</button>
   </Dialog>

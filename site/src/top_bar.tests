@@ -8,7 +8,7 @@ test "opening the help pauses the day" {
   tab.click("How to play")
   wait(1s)
   expect tab.is_visible("One button") and tab.is_visible("Worth and marks")
-  expect tab.is_visible("Seasons")
+  expect tab.is_visible("Seasons") and tab.is_visible("A second try")
   tab.press("escape")
   expect not tab.is_visible("One button") and tab.is_visible("Paused")
   expect tab.attribute(css(".daylight progress"), "value") == "0"
