@@ -457,4 +457,5 @@ progress::-moz-progress-bar { background: var(--fill); }
   .season-results :is(th, td) { height: 1.75rem; }
   .season-results:has(.one-star) :is(th, td) { height: 1.625rem; }
   .season-results footer button { height: 2.5rem; min-height: 0; }
+  .season-results footer button:not(:only-child) { flex: auto; max-width: 12rem; padding-inline: 0.25rem; }
 }

@@ -183,3 +183,13 @@ test "letting go of a key that was held as he was worn out presses neither butto
   tab.key_up(key)
   expect tab.is_visible("Second try") and tab.is_focused("Start") and energy(tab) == 480
 }
+
+test "both buttons fit the smallest windows" {
+  set_time_limit(5m)
+  (tab, _) = play_days([Player { wins: 0, alarms: 3 }])
+  expect buttons(tab) == ["Play again", offer]
+  for (width, height) in [(320, 568), (568, 320)] {
+    tab.resize(width, height)
+    expect not tab.overflows_horizontally(css("html, .season-results, .season-results button"))
+  }
+}
