@@ -114,33 +114,35 @@ the nearest whole point of the garden, which is 1000 across.
 **The portrait and the score always agree.** The score isn't stored, but is added up from the
 portraits. All of this is proved:
 
-- A portrait changes only while he flares, and takes what can be seen from its own perch.
+- During play, a portrait changes only while he flares, and takes what can be seen from its own perch.
 - Its strip has every tick of the latest flash, in order, and its picture is the strip's last color,
   or the last sight if there's no color. A new flash wipes both, unless she's been won.
 - An admirer is won by 72 ticks of her favorite hue, and is then pictured seeing it. She gives 200
   points, less one for each two ticks of other hues, and never under 100.
-- She gives exactly what she was worth as she was won. Her worth starts at 200, never rises during a
-  day, and is under 200 only if she has a mark.
+- She gives exactly what she was worth as she was won. Her worth starts at 200, never rises during
+  one try at a day, and is under 200 only if she has a mark.
 - Her marks are exactly the wrong hues that she saw before she was won, once each, in the order first
-  seen. A day begins with none.
+  seen. A day begins with none, and a second try clears them unless she's been won.
 - A rival costs 100 points for every flash in which he sees color, once for each.
 - Black or leaves never change anyone's points, and the score is exactly those wins less those
   alarms.
 - The wins and alarms that the page is given to announce add up to each change in the score.
 
 **Each admirer can be won only once.** It's proved that her portrait and her points never change for
-the rest of the day, and that the score is at most 200 for each admirer who's won.
+the rest of the day, even on a second try, and that the score is at most 200 for each admirer who's
+won.
 
 **A day ends as it should.** It's proved that the day is won exactly when every admirer is, even at
-the instant of a third alarm, of running out of energy or of sunset. Otherwise the third alarm ends
-it, or else being worn out, which happens only in a season, or else sunset. Nothing changes afterward.
-Only a won day has stars: one, another for no alarms, and another for at least 170 points an admirer.
+the instant of a third alarm, of running out of energy or of sunset. Otherwise the third alarm of
+that try ends it, or else being worn out, which happens only in a season, or else sunset. No tick
+changes it afterward. Only a won day has stars: one, and on a first try another for no alarms, and
+another for at least 170 points an admirer.
 
 **Every garden of every season can be won with no alarm, on two seconds of energy.** This is checked
 on every call: the game plays each garden that it makes up, with perfect timing, and judges whether
 it's fair. It's proved that no garden is offered unless it passed both checks, and that he never
-begins a day with under two seconds. The checks themselves are only tested. So is that a garden is
-found at all, and in time.
+begins a day or a second try with under two seconds. The checks themselves are only tested. So is that
+a garden is found at all, and in time, and that a second try can be won on two seconds too.
 
 **A number always gives the same gardens.** It's proved that each day's garden depends only on the
 season's number and on which day it is. A test pins season 7's, since any change to how they're made
@@ -150,10 +152,23 @@ would change every season.
 
 - A season begins with 720 ticks of energy. Each tick of flaring costs one, and nothing in a day
   restores any. A night adds 480, up to 720.
-- Only a won day leads to the next, and a finished day never changes. The season is over exactly when
-  a day is lost or the seventh is won.
+- Only a won day leads to the next, and a won day never changes. The season is over exactly when its
+  latest day is lost or the seventh is won.
 - A season has a result to save exactly when it's over, and that's its days won and its total.
 - Adding a result keeps the better one for its number, and changes no other number's.
+
+**A season never gives more than one second try.** It's proved that the second try is on offer exactly
+when the season has ended in a loss and hasn't used it, that asking at any other time changes nothing,
+and that no tick or night gives it back. So is this:
+
+- It's the same garden from dawn, with a night's energy, and isn't over before it has begun.
+- Taking it changes neither the day's score, the total, the days won nor any earlier day.
+- A won admirer's portrait and each rival's alarms are kept, and every other courtship starts afresh.
+
+**A season that doesn't use it plays and scores as it would if there were none.** It's proved that a
+season begins on a first try, and that no tick or night makes a day a second try. A first try counts
+every alarm and can earn three stars, as above. That whole seasons come to the same scores as they did
+before there was a second try is only tested.
 
 **A win chimes and an alarm scolds.** It's proved that a tick's news calls for one chime for each win
 and one scolding for each alarm, and no others. What those sound like is only tested.
@@ -196,8 +211,10 @@ are the controls, pausing, the clock, the announcements' words, the dots and sav
   picture, and clear of the others, the leaves and his flight.
 - Page tests play season 7 to the tick. They read back its energy, total, rows, portraits and best,
   and try the number's field, abandoning, and saved seasons that make no sense.
-- In the four phone windows, day 7 is wholly in view, with its number and the total. At the end, each
-  row and its portraits can be reached by touch and by keyboard.
+- They play second tries too, and read back the offer and its focus, the label, the portraits, the
+  star, the row and what's saved.
+- In the four phone windows, day 7 is wholly in view, with its number, the total and any "Second try".
+  At the end, both buttons, each row and its portraits can be reached by touch and by keyboard.
 - test/real_season.py plays season 7 twice, on different dates and with different flashes. It checks
   that each name is in the same place, that each garden appears within a second, and that day 7's
   names can be read on a phone.
