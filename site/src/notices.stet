@@ -45,7 +45,9 @@ pub table headline(ending: Ending) -> Str {
   :sunset     => "The day is over"
 }
 
-pub view OneStarNote() { <p class="one-star muted">"A second try earns just one star."</p> }
+pub view OneStarNote() {
+  <p class="one-star muted">"A second try earns just one star."</p>
+}
 
 view Results(day: Day) {
   ending = day.ending() else return

@@ -94,8 +94,12 @@ pub fn Portrait.after_night(self) -> Portrait {
 
   // An unfinished courtship starts afresh, and a rival has calmed down.
   claim if not @is_won() {
-    result.charm == 0 and result.wrong_ticks == 0 and result.worth() == 200
-      and result.marks.is_empty() and result.seen is none and result.glimpses.is_empty()
+    result.charm == 0
+      and result.wrong_ticks == 0
+      and result.worth() == 200
+      and result.marks.is_empty()
+      and result.seen is none
+      and result.glimpses.is_empty()
   }
 
   if @is_won() { self } else { Portrait { role: @role, alarms: @alarms } }
