@@ -217,7 +217,7 @@ are the controls, pausing, the clock, the announcements' words, the dots and sav
   At the end, both buttons, each row and its portraits can be reached by touch and by keyboard.
 - test/real_season.py plays season 7 twice, on different dates and with different flashes. It checks
   that each name is in the same place, that each garden appears within a second, and that day 7's
-  names can be read on a phone.
+  names can be read on a phone. It loses that day once, and finds the same perches on its second try.
 - A name goes below its perch, or in front of the bird if it would hide a clump of leaves there.
 
 Nothing checks the scenery, or the pitch of the notes.

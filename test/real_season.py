@@ -108,6 +108,14 @@ def check_that_day_7_can_be_read(browser):
     assert min(widths) >= 10, f"an aiming heart is {min(widths)} across"
 
 
+def check_a_second_try(browser, at_dawn):
+    browser.resize(360, 640)
+    browser.value("playTicks(4 * 1920)")
+    browser.wait_for('!!document.querySelector(".season-results")')
+    assert open_day(browser, "Try this day again") == at_dawn, "the second try's garden is another"
+    assert read_all(browser, ".second-try") == ["Second try"]
+
+
 def check_a_season(browser, address):
     visit(browser, address, "2027-01-08")
     assert choose(browser) == "20270108"
@@ -117,6 +125,7 @@ def check_a_season(browser, address):
     choose(browser, "7")
     gardens = play_to_day_7(browser, CAREFUL)
     check_that_day_7_can_be_read(browser)
+    check_a_second_try(browser, gardens[6])
 
     visit(browser, address, "2031-12-25")
     assert choose(browser, "7") == "20311225"
