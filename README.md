@@ -99,13 +99,21 @@ saved if it's the best. Taking the second try reopens it.
 
 ## The rules that it keeps
 
+The proofs cover the rules, and not the page. Passing the clock and the button on to the day is only
+tested, and so is all that's drawn, heard or saved. The proofs also don't rule out a panic, which is
+the game stopping with an error. A tick is a 240th of a second, and energy is counted in ticks.
+
 **Each watcher's color comes from the angles between the sun, the feathers and the perch.** It's
-proved that all three directions are taken at his throat, and that turning them together changes
-nothing. There's color exactly when the sun and the perch are in front of the feathers and the perch
-is within 18° of the sun's reflection. The hue is proved too: it goes by the perch's angle from the
-feathers, less a third of the sun's, and turns from red to orange at 7° and onward every 11°.
-Rounding each direction to a tenth of a degree is only tested, against a model of a mirror, all day
-in the six gardens. So is where the sun, the bird and the swaying leaves are at each instant.
+proved that the angles are measured at his throat, and that turning all three together changes
+nothing. So is this:
+
+- There's color exactly when the sun and the perch are in front of the feathers, and the perch is
+  within 18° of the sun's reflection.
+- The hue goes by the perch's angle from the feathers, less a third of the sun's. Under 7° is red, and
+  each 11° after that is the next hue, up to violet.
+
+Where the sun, the bird and the swaying leaves are at each instant is only tested. So is rounding each
+direction to a tenth of a degree.
 
 **Leaves block the view.** It's proved that a watcher sees leaves exactly when some point of the
 line from his throat to that watcher's eye is inside a clump. For this, his throat is taken to be at
@@ -116,7 +124,7 @@ portraits. All of this is proved:
 
 - During play, a portrait changes only while he flares, and takes what can be seen from its own perch.
 - Its strip has every tick of the latest flash, in order, and its picture is the strip's last color,
-  or the last sight if there's no color. A new flash wipes both, unless she's been won.
+  or black or leaves if there was none. A new flash wipes both, unless she's been won.
 - An admirer is won by 72 ticks of her favorite hue, and is then pictured seeing it. She gives 200
   points, less one for each two ticks of other hues, and never under 100.
 - She gives exactly what she was worth as she was won. Her worth starts at 200, never rises during
@@ -124,9 +132,8 @@ portraits. All of this is proved:
 - Her marks are exactly the wrong hues that she saw before she was won, once each, in the order first
   seen. A day begins with none, and a second try clears them unless she's been won.
 - A rival costs 100 points for every flash in which he sees color, once for each.
-- Black or leaves never change anyone's points, and the score is exactly those wins less those
-  alarms.
-- The wins and alarms that the page is given to announce add up to each change in the score.
+- Black or leaves never change anyone's points, and the score is exactly the admirers' points less
+  the cost of the alarms.
 
 **Each admirer can be won only once.** It's proved that her portrait and her points never change for
 the rest of the day, even on a second try, and that the score is at most 200 for each admirer who's
@@ -135,14 +142,15 @@ won.
 **A day ends as it should.** It's proved that the day is won exactly when every admirer is, even at
 the instant of a third alarm, of running out of energy or of sunset. Otherwise the third alarm of
 that try ends it, or else being worn out, which happens only in a season, or else sunset. No tick
-changes it afterward. Only a won day has stars: one, and on a first try another for no alarms, and
-another for at least 170 points an admirer.
+changes it afterward. Only a won day has stars, and it has one for the win. A first try earns another
+for no alarms, and another for at least 170 points an admirer.
 
 **Every garden of every season can be won with no alarm, on two seconds of energy.** This is checked
-on every call: the game plays each garden that it makes up, with perfect timing, and judges whether
-it's fair. It's proved that no garden is offered unless it passed both checks, and that he never
-begins a day or a second try with under two seconds. The checks themselves are only tested. So is that
-a garden is found at all, and in time, and that a second try can be won on two seconds too.
+on every call: each time the game makes up a garden, it plays it with perfect timing, and also checks
+that it's fair. It's proved that no garden is offered unless it passed both checks, and that he never
+begins a day or a second try with under two seconds. These are only tested: that the two checks are
+right, that a garden is always found and found quickly, and that a second try can be won on two seconds
+too.
 
 **A number always gives the same gardens.** It's proved that each day's garden depends only on the
 season's number and on which day it is. A test pins season 7's, since any change to how they're made
@@ -154,8 +162,8 @@ would change every season.
   restores any. A night adds 480, up to 720.
 - Only a won day leads to the next, and a won day never changes. The season is over exactly when its
   latest day is lost or the seventh is won.
-- A season has a result to save exactly when it's over, and that's its days won and its total.
-- Adding a result keeps the better one for its number, and changes no other number's.
+- Only a season that's over has a result, which is its days won and its total.
+- A new result replaces its number's best only if it's better, and changes no other number's.
 
 **A season never gives more than one second try.** It's proved that the second try is on offer exactly
 when the season has ended in a loss and hasn't used it, that asking at any other time changes nothing,
@@ -165,23 +173,25 @@ and that no tick or night gives it back. So is this:
 - Taking it changes neither the day's score, the total, the days won nor any earlier day.
 - A won admirer's portrait and each rival's alarms are kept, and every other courtship starts afresh.
 
-**A season that doesn't use it plays and scores as it would if there were none.** It's proved that a
-season begins on a first try, and that no tick or night makes a day a second try. A first try counts
-every alarm and can earn three stars, as above. That whole seasons come to the same scores as they did
-before there was a second try is only tested.
+**A season that doesn't use its second try plays and scores as it would if there were none.** It's
+proved that a season begins on a first try, and that no tick or night makes a day a second try. A first
+try counts every alarm and can earn three stars, as above. That whole seasons come to the same scores
+as they did before there was a second try is only tested.
 
-**A win chimes and an alarm scolds.** It's proved that a tick's news calls for one chime for each win
-and one scolding for each alarm, and no others. What those sound like is only tested.
+**A win chimes and an alarm scolds.** It's proved that the points announced add up to each change in
+the score, that each announcement of a gain asks for one chime, and that each of a loss asks for one
+scolding. That every win and every alarm gets an announcement of its own is only tested.
 
-It's also proved that every tick of flaring costs energy, unless a new dive fills him up on that same
-tick, that he can't flare without any, and that flaring slows time to a quarter. Adding a result
-never makes a garden's record worse, or better than what was earned, and leaves the other gardens'
-alone. The proofs are about calls that return, and don't rule out a panic.
+**Flaring costs energy.** It's proved that each tick of it costs one, unless a new dive fills him up
+on that same tick, that he can't flare with none, and that it slows time to a quarter.
+
+**A garden's record never gets worse.** It's proved that a new result never lowers it, never raises it
+above what was earned, and leaves the other gardens' alone.
 
 ### What's only tested
 
-The proofs stop at the values that the page is given. All that's drawn or shown is only tested, as
-are the controls, pausing, the clock, the announcements' words, the dots and saving in the browser.
+Besides what's named above, that's pausing, the announcements' words, the dots, a season's rows, and
+reading saved records back. REVIEWS.md lists the known bugs.
 
 - Page tests play whole days, and read back the figures, each portrait's picture, worth and marks,
   and the widths in a strip. At a few instants, they compare the canvas with the rules: the fan's hues
