@@ -64,3 +64,78 @@ mends it should check that every season's gardens stay as they are.
   results, two mouse buttons at once, and a dozen odd season numbers.
 - Saved text that was garbage, cut short or partly wrong, storage that was full or refused, and two
   tabs that each saved a season.
+
+## 8 January 2027, at fba50d8
+
+This second review looked where the first didn't. It found three small bugs, and none of them changes
+a score or loses anything. All were seen on the built page in Chromium, with touch emulated. The code
+hasn't changed since the first review, so its two bugs are still open, and its first is the worst of
+the five.
+
+### 1. A tap on the garden can choose another garden, in place of starting the day
+
+**Input.** On a touch screen of 360 by 640, choose Figure of Eight. During the demonstration, swipe up
+as far as the page goes, to see all the portraits. Tap the garden's sky at (120, 60).
+
+**Right answer.** The day starts in Figure of Eight. The garden is what's under the finger, and a tap
+lower down, or a mouse click on that spot, does start it.
+
+**What it did.** The page went to the demonstration of Behind the Hedge. A tap at (320, 60) started the
+day, paused it and opened the season chooser.
+
+It was also seen at 375 by 667 and 390 by 664, and in First Light, The Long Day and West Wind. It didn't
+happen with the phone sideways, or at a season's dawn in any of eight windows. Whoever mends the first
+review's bug 1 should try this too, though there are no results on the page here.
+
+### 2. The last win's "+200" can stay up for good, and shows on every other day of the season
+
+**Input.** At 1280 by 720, win all seven days of season 7 (`CLUMSY` in test/real_season.py does it).
+Just after the last win, go to another tab for three seconds. Come back, and choose the row of day 2.
+
+**Right answer.** Day 2 as it ended, as README.md says, with no burst from another day. That's what's
+shown if the tab stays in view.
+
+**What it did.** Day 7's "+200" and its violet hearts hung still in day 2's garden, where nobody loves
+violet and no bird is at that spot. They never faded, and "+200" was in day 1's and day 7's gardens too.
+
+### 3. After the browser's graphics restart, the scenery and the portraits' pictures are gone
+
+**Input.** In Chromium with GPU drawing, start day 1 of season 7. Rest for 80 ticks and hold for 72,
+which wins Tansy, and pause. Restart the GPU process, as a driver's reset would, and resume. This used
+SwiftShader, and DevTools' `Browser.crashGpuProcess`.
+
+**Right answer.** The same garden and portraits as before, since the browser gives the canvases back.
+SPEC.md asks for portraits that show what every watcher saw.
+
+**What it did.** The sky, the birds and the leaves came back, but the hills, the flowers and the dotted
+path of his flight didn't. Each portrait's picture was blank until that bird saw something new. On the
+second try, the scenery was still missing and Tansy's picture was still blank. The day could be played.
+
+### For the owner to decide
+
+- **High contrast hides the dots, the marks and the strips.** With forced colors emulated, as in
+  Windows' contrast themes, lit and dark dots are both invisible. So are the marks, the strips' colors
+  and the bars for energy and daylight. The words and the pictures stay.
+- **In the smallest windows, it's the rivals' portraits that are cut off.** On day 7 at 320 by 568,
+  only their top 19 pixels of 72 are in view, and nothing else keeps count of the alarms. README.md
+  allows this.
+- **Pause can be above the window during a day.** It was on day 7 at 375 by 553, which is about what a
+  375 by 667 phone has left under a browser's bars. A phone has no Escape.
+- **Large type squeezes the big button.** With the browser's font at 24 pixels, at 360 by 640, it's 63
+  pixels wide and its words are cut off.
+
+### What else was tried, and held
+
+- 173 days in the six gardens, with 1,210 flashes, beside a separate model of the flight, the sun, the
+  angles and the leaves. Every strip agreed to the tick, and so did marks, points, energy, endings,
+  stars and saved records.
+- 5,400 random steps of keys, mouse, touch and lost focus, in five windows. There was no error, he never
+  flared with nothing held, no day ran behind a dialog, and the score was always the portraits' sum.
+- 39 windows from 280 by 653 to 3840 by 2160, in a demonstration, in play and at a season's end. No
+  button was covered or out of reach, and no portrait's words were clipped by its edge.
+- Today's number in six languages and time zones, the chooser by keyboard from five states of the game,
+  a tap outside How to play, turning the phone, and leaving the page and coming back with Space held.
+- Saved numbers too large to hold, text nested 100,000 deep, 20,000 saved seasons, and the notice of
+  full storage in the four phone windows.
+- An hour of demonstration on a fast clock, and then 45 seasons with second tries. The script's memory
+  stayed at about 5 MB or less.
