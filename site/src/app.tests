@@ -1,10 +1,10 @@
-import test_tabs { BrowserTab, TestColor, css, open_blank_tab, open_tab, wait }
+import test_tabs { BrowserTab, TestColor, css, open_tab, wait }
 import ./day { Day }
 import ./garden { Garden }
 import ./gardens { gardens }
 import ./helpers {
   card, choose_season, play_day, color_in_garden, color_in_portrait, flare, gold, green, marks,
-  orange, start,
+  open_phone, orange, start,
 }
 import ./news
 import ./players { Player }
@@ -165,17 +165,6 @@ test "every win and alarm of a day is announced once, in order, and a new day st
 }
 
 const phone_windows = [(360, 640), (375, 667), (667, 375), (844, 390)]
-
-fn open_phone(garden: Str, width: Int, height: Int, has_touch: Bool = true) -> BrowserTab {
-  tab = open_blank_tab()
-  if has_touch { tab.add_touch_screen() }
-  tab.resize(width, height)
-  tab.visit("/")
-  tab.set_frame_rate(10)
-  wait(200ms)
-  tab.click("{garden}, 0 stars")
-  tab
-}
 
 fn expect_whole_game_in_window(tab: BrowserTab, width: Int, height: Int) {
   parts = "#garden, .gauge, #flare, [aria-label=Pause], .score, .portrait, nav button"

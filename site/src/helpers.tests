@@ -1,4 +1,4 @@
-import test_tabs { BrowserTab, TestColor, css, open_tab, wait }
+import test_tabs { BrowserTab, TestColor, css, open_blank_tab, open_tab, wait }
 import ./players { Player }
 import ./season { Season }
 
@@ -74,6 +74,17 @@ pub fn open_page() -> BrowserTab {
   tab.resize(500, 1000)
   tab.set_frame_rate(10)
   wait(200ms)
+  tab
+}
+
+pub fn open_phone(garden: Str, width: Int, height: Int, has_touch: Bool = true) -> BrowserTab {
+  tab = open_blank_tab()
+  if has_touch { tab.add_touch_screen() }
+  tab.resize(width, height)
+  tab.visit("/")
+  tab.set_frame_rate(10)
+  wait(200ms)
+  tab.click("{garden}, 0 stars")
   tab
 }
 

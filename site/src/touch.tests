@@ -1,0 +1,68 @@
+// A touch acts only on what was under the finger when it went down.
+import test_tabs { BrowserTab, css, wait }
+import ./helpers { choose_season, open_phone, play_day }
+import ./players { Player }
+import ./season { Season }
+
+with test_tabs
+
+const offer = "Try this day again"
+
+// The point is measured from the window's corner, and has to be on the target.
+fn finger_down_at(tab: BrowserTab, target: Str, x: F64, y: F64) {
+  box = tab.bounding_box(css(target))
+  expect box.x <= x <= box.x + box.width and box.y <= y <= box.y + box.height
+  tab.finger_down(css(target), x - box.x, y - box.y)
+}
+
+test "lifting a finger that was held until he was worn out keeps five won days and the second try" {
+  set_time_limit(10m)
+  tab = open_phone("First Light", 844, 390)
+  choose_season(tab, "7")
+  var model = Season(7)
+  for _ in 1..=5 {
+    play_day(tab, edit model, Player {})
+    tab.tap("Next day")
+  }
+
+  tab.tap("Start")
+  finger_down_at(tab, "#flare", 168.0, 340.0)
+  wait(5s)
+  expect tab.is_visible("He's worn out")
+  tab.finger_up()
+  expect tab.is_visible("He's worn out") and tab.texts(css(".outcome b")).first() == "5 days"
+  tab.tap(offer)
+  expect tab.texts(css(".gallery h2")) == ["Day 6 of 7"] and tab.is_visible("Second try")
+  expect tab.is_visible("Start") and tab.attribute(css(".daylight progress"), "value") == "0"
+}
+
+test "a finger that's held on the big button or the garden presses neither of a season's buttons" {
+  set_time_limit(3m)
+  (width, height, target, x, y) = each(
+    (667, 375, "#flare", 130.0, 262.0),
+    (667, 375, "#flare", 250.0, 262.0),
+    (360, 640, "#garden", 82.0, 291.0),
+  )
+
+  tab = open_phone("First Light", width, height)
+  choose_season(tab, "7")
+  tab.tap("Start")
+  finger_down_at(tab, target, x, y)
+  wait(5s)
+  tab.finger_up()
+  expect tab.texts(css(".outcome")) == ["Season 7: 0 days won, 200 points"]
+  expect tab.is_focused(offer)
+}
+
+test "a tap that comes just too late doesn't skip a garden's results" {
+  set_time_limit(3m)
+  tab = open_phone("First Light", 667, 375)
+  tab.tap("Start")
+  wait(41400ms)
+  expect not tab.is_visible("The day is over")
+  finger_down_at(tab, ".controls", 193.0, 294.0)
+  wait(300ms)
+  expect tab.is_visible("The day is over")
+  tab.finger_up()
+  expect tab.is_visible("The day is over")
+}
