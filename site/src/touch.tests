@@ -1,6 +1,6 @@
 // A touch acts only on what was under the finger when it went down.
 import test_tabs { BrowserTab, css, wait }
-import ./helpers { choose_season, open_phone, play_day }
+import ./helpers { choose_season, flare, open_phone, play_day }
 import ./players { Player }
 import ./season { Season }
 
@@ -65,4 +65,57 @@ test "a tap that comes just too late doesn't skip a garden's results" {
   expect tab.is_visible("The day is over")
   tab.finger_up()
   expect tab.is_visible("The day is over")
+}
+
+// The ways in which buttons appear while a finger is down.
+type Arrival = season_results | pause | help | chooser
+
+// Leaves a season's first day running, a moment before the buttons appear.
+fn approach(tab: BrowserTab, arrival: Arrival) {
+  choose_season(tab, "7")
+  tab.click("Start")
+  if arrival == :season_results { flare(tab, 4300ms) }
+}
+
+// Returns a selector for what has appeared.
+fn arrive(tab: BrowserTab, arrival: Arrival) -> Str {
+  match arrival {
+    :season_results => wait(500ms)
+    :pause => tab.press("escape")
+    :help => tab.press_in("How to play", "enter")
+    :chooser => tab.press_in("Season", "enter")
+  }
+
+  if arrival is :help | :chooser { "dialog" } else { ".notice" }
+}
+
+// All that the page says, and which of its controls has the focus.
+fn state(tab: BrowserTab) -> Text { "{tab.screen()} {tab.texts(css(":focus")).join("")}" }
+
+test "whatever a finger went down on, lifting it does nothing to what has appeared there since" {
+  set_time_limit(10m)
+  (width, height) = each((360, 640), (667, 375))
+  arrival = each(Arrival.all)
+  tab = open_phone("First Light", width, height)
+  approach(tab, arrival)
+  panel = arrive(tab, arrival)
+  boxes = tab.bounding_boxes(css("{panel} :is(button, input)"))
+
+  // A tap beside a dialog would close it.
+  var spots = [(2.0, 2.0)] + boxes.flat_map(
+    box => [0.15, 0.85].map(across => (box.x + across * box.width, box.y + box.height / 2.0))
+  )
+
+  expect spots.size >= 3
+  spots.retain(((_, y)) => y < F64(height))
+  for (x, y) in spots {
+    if panel == "dialog" { tab.press("escape") }
+    approach(tab, arrival)
+    finger_down_at(tab, "main", x, y)
+    expect not tab.is_visible(css(panel))
+    _ = arrive(tab, arrival)
+    before = state(tab)
+    tab.finger_up()
+    expect tab.is_visible(css(panel)) and state(tab) == before
+  }
 }
