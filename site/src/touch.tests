@@ -119,3 +119,26 @@ test "whatever a finger went down on, lifting it does nothing to what has appear
     expect tab.is_visible(css(panel)) and state(tab) == before
   }
 }
+
+fn scroll_demonstration(tab: BrowserTab, pixels: F64) {
+  tab.click("Figure of Eight, 0 stars")
+  tab.scroll_by(css("#garden"), 0.0, -2000.0)
+  tab.scroll_by(css("#garden"), 0.0, pixels)
+}
+
+fn expect_tap_only_to_start_the_day(tab: BrowserTab, x: F64, y: F64) {
+  finger_down_at(tab, "#garden", x, y)
+  wait(100ms)
+  tab.finger_up()
+  expect tab.texts(css(".gallery h2")) == ["Figure of Eight"] and not tab.is_visible("Paused")
+  expect tab.count(css("dialog")) == 0 and tab.is_enabled("Hold to flare")
+  expect tab.is_focused("Hold to flare") and tab.is_visible("Mute")
+}
+
+test "a tap on the sky of a demonstration that's scrolled to the bottom starts that garden's day" {
+  set_time_limit(2m)
+  (width, height, x) = each((360, 640, 120.0), (360, 640, 320.0), (375, 667, 120.0))
+  tab = open_phone("Figure of Eight", width, height)
+  scroll_demonstration(tab, 2000.0)
+  expect_tap_only_to_start_the_day(tab, x, 60.0)
+}
