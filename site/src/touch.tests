@@ -142,3 +142,20 @@ test "a tap on the sky of a demonstration that's scrolled to the bottom starts t
   scroll_demonstration(tab, 2000.0)
   expect_tap_only_to_start_the_day(tab, x, 60.0)
 }
+
+test "however the page is scrolled, a tap anywhere across the sky only starts the day" {
+  set_time_limit(10m)
+  (width, height) = each((360, 640), (375, 553))
+  tab = open_phone("Figure of Eight", width, height)
+  for pixels in [40.0, 2000.0] {
+    for across in [0.1, 0.5, 0.7, 0.9] {
+      for down in [20.0, 60.0] {
+        scroll_demonstration(tab, pixels)
+        garden = tab.bounding_box(css("#garden"))
+        x = garden.x + across * garden.width
+        expect_tap_only_to_start_the_day(tab, x, max(garden.y, 0.0) + down)
+        expect tab.count(css("header button:hover")) == 0
+      }
+    }
+  }
+}
