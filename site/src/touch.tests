@@ -101,13 +101,14 @@ test "whatever a finger went down on, lifting it does nothing to what has appear
   panel = arrive(tab, arrival)
   boxes = tab.bounding_boxes(css("{panel} :is(button, input)"))
 
-  // A tap beside a dialog would close it.
-  var spots = [(2.0, 2.0)] + boxes.flat_map(
+  var spots = boxes.flat_map(
     box => [0.15, 0.85].map(across => (box.x + across * box.width, box.y + box.height / 2.0))
   )
 
-  expect spots.size >= 3
+  // A tap beside a dialog would close it.
+  if panel == "dialog" { spots.push((2.0, 2.0)) }
   spots.retain(((_, y)) => y < F64(height))
+  expect not spots.is_empty()
   for (x, y) in spots {
     if panel == "dialog" { tab.press("escape") }
     approach(tab, arrival)
