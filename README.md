@@ -31,6 +31,9 @@ Hold Space, the big button or the garden itself to flare. Escape pauses.
   themselves to win her with no alarm. A dive that gives only part of her color stays dark, even when
   that part is all she still needs.
 - Choosing a garden, even the same one, abandons the day without asking.
+- A touch acts only on what was under the finger when it went down. Lifting it never presses a button
+  that has appeared there since, or scrolled there. A press on a label in the garden's sky is a press
+  on the garden.
 
 A portrait shows the last color of the latest flash, or black or leaves if there was none, and its
 strip shows all of that flash. An admirer who's won keeps the flash that won her, whatever she sees
@@ -199,6 +202,9 @@ reading saved records back. REVIEWS.md lists the known bugs.
 - Each hue is the color that its name says, and is the same on the canvas and in the style sheet.
 - The day pauses when the window loses the focus or is hidden, and on Escape even if a tooltip is
   showing. A key that goes down before the results doesn't press their buttons.
+- A finger that goes down before the results, the pause or a dialog doesn't press their buttons or
+  move their focus, and a tap on a scrolled demonstration only starts its day. Touch is emulated, and
+  no real phone has been tried.
 - Every win and alarm is announced once, in order. No real screen reader has been tried.
 - When a day starts or resumes at 360 by 640, 375 by 667, 667 by 375 or 844 by 390, the garden, its
   controls, Pause, the score and every portrait are in view together, and the garden is at least 340

@@ -98,6 +98,7 @@ nav span svg { width: 0.65rem; height: 0.65rem; }
   -webkit-user-select: none;
 }
 
+/* A press on a tag is a press on the garden. */
 .tag {
   position: absolute;
   top: 0.6rem;
@@ -107,14 +108,14 @@ nav span svg { width: 0.65rem; height: 0.65rem; }
   border-radius: 1rem;
   background: #0a191eaa;
   font-size: 0.8125rem;
+  pointer-events: none;
 }
 
-/* This stays up all day, above the highest perch, and a press on it is a press on the garden. */
+/* This stays up all day, above the highest perch. */
 .tag.second-try {
   inset: 0.4rem auto auto 0.6rem;
   color: #ffc36b;
   background: #0a191edd;
-  pointer-events: none;
 }
 
 .controls {

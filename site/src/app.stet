@@ -6,6 +6,7 @@ import ./garden_view { GardenView }
 import ./notices { Notice }
 import ./play
 import ./top_bar { TopBar }
+import ./touch
 
 // Two loops would be woken in either order, and the picture could then trail the rules by a frame.
 claim never uses Window.next_frame except [garden_view.animate]
@@ -35,6 +36,8 @@ view Page() {
     <Tooltips/>
   </main>
 }
+
+task keep_touches_in_place { touch.stop_stray_taps() }
 
 // A tooltip keeps Escape from the page's own handler, and the day mustn't run on meanwhile.
 task pause_on_escape {

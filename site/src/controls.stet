@@ -21,6 +21,7 @@ pub view Controls() {
       on.pointermove={}
       on.pointerup={play.release(:pointer(event.id))}
       on.pointercancel={play.release(:pointer(event.id))}
+      on.touchstart.prevent={}
       on.contextmenu.prevent={}
     >
       if play.phase == :waiting {
@@ -39,6 +40,7 @@ pub view Controls() {
 }
 
 // An element that calls this needs an `on.pointermove` too, to hear a release outside its edges.
+// It also prevents `touchstart`, since a touch that has acted as it went down mustn't go on to tap.
 pub fn press_pointer(event: PointerEvent) {
   if event.button == 0 { play.press(:pointer(event.id)) }
 }

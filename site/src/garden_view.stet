@@ -24,6 +24,7 @@ pub view GardenView() {
     on.pointermove={}
     on.pointerup={play.release(:pointer(event.id))}
     on.pointercancel={play.release(:pointer(event.id))}
+    on.touchstart.prevent={}
     on.contextmenu.prevent={}
     on.mount={await animate(element)}
   ></canvas>

@@ -90,7 +90,11 @@ fn arrive(tab: BrowserTab, arrival: Arrival) -> Str {
 }
 
 // All that the page says, and which of its controls has the focus.
-fn state(tab: BrowserTab) -> Text { "{tab.screen()} {tab.texts(css(":focus")).join("")}" }
+fn state(tab: BrowserTab) -> Text { "{tab.screen()} {focus(tab)}" }
+
+fn focus(tab: BrowserTab) -> Text {
+  if tab.count(css(":focus")) == 0 { "" } else { tab.name_of(css(":focus")) }
+}
 
 test "whatever a finger went down on, lifting it does nothing to what has appeared there since" {
   set_time_limit(10m)
@@ -123,6 +127,9 @@ test "whatever a finger went down on, lifting it does nothing to what has appear
 
 fn scroll_demonstration(tab: BrowserTab, pixels: F64) {
   tab.click("Figure of Eight, 0 stars")
+
+  // The mouse mustn't be left to light up that button.
+  tab.hover(css("#garden"))
   tab.scroll_by(css("#garden"), 0.0, -2000.0)
   tab.scroll_by(css("#garden"), 0.0, pixels)
 }
@@ -159,4 +166,23 @@ test "however the page is scrolled, a tap anywhere across the sky only starts th
       }
     }
   }
+}
+
+test "after a touch, a fresh tap, a key and the mouse each work at once" {
+  tab = open_phone("First Light", 360, 640)
+  tab.tap(css("#garden"))
+  tab.tap("Pause")
+  expect tab.is_focused("Resume")
+  tab.press("enter")
+  expect not tab.is_visible("Paused")
+  tab.click("Season")
+  tab.tap("Season number")
+  tab.type("Season number", "7")
+  tab.press("enter")
+  expect tab.is_visible("Season 7")
+  tab.tap("How to play")
+  expect tab.is_visible("One button")
+  tab.finger_down(css("dialog"), -4.0, 100.0)
+  tab.finger_up()
+  expect not tab.is_visible("One button")
 }
