@@ -395,3 +395,40 @@ fn expect_rows_to_be_reached_by_keyboard(
   expect tab.is_focused(css(".gallery"))
   expect_in_window(tab, ".portrait", width, height)
 }
+
+fn expect_pause_in_window(tab: BrowserTab, width: Int, height: Int) {
+  expect_in_window(tab, "[aria-label=Pause], #garden, #flare, .score", width, height)
+  expect not tab.bounding_box("Pause").overlaps(tab.bounding_box(css("#garden")))
+}
+
+fn expect_pause_and_rivals_in_window(tab: BrowserTab) {
+  rivals = ".standing:not(:has(.wish))"
+  expect tab.texts(css(rivals)) == ["Rival Unaware", "Rival Unaware"]
+  expect_in_window(tab, rivals, 375, 553)
+  expect_pause_in_window(tab, 375, 553)
+}
+
+test "under a browser's bars, Pause and both rivals' alarms are in view on a season's later days" {
+  set_time_limit(15m)
+  tab = open_phone("First Light", 375, 553)
+  choose_season(tab, "7")
+  var model = Season(7)
+  for day in 1..=7 {
+    tab.tap("Start")
+    if day is 3 | 7 {
+      expect_pause_and_rivals_in_window(tab)
+      tab.tap("Pause")
+      expect tab.is_visible("Paused")
+      tab.tap("Resume")
+      expect_pause_and_rivals_in_window(tab)
+    }
+
+    if day == 7 { return }
+    helpers.finish_day(tab, edit model, Player {})
+
+    // The player scrolls just far enough.
+    next = tab.bounding_box("Next day")
+    tab.scroll_by(css("#garden"), 0.0, max(0.0, next.y + next.height - 553.0).ceil())
+    tab.tap("Next day")
+  }
+}
