@@ -432,3 +432,27 @@ test "under a browser's bars, Pause and both rivals' alarms are in view on a sea
     tab.tap("Next day")
   }
 }
+
+const short_windows = [(375, 553), (360, 560), (320, 568), (667, 331)]
+
+test "on any phone, however it's scrolled, Pause is in view whenever a day starts or resumes" {
+  set_time_limit(10m)
+  (width, height) = each(short_windows[..] + [(320, 640), (375, 600), (430, 630), (568, 320)])
+  tab = open_phone("First Light", width, height, has_touch: each(true, false))
+  for pixels in [-2000.0, 2000.0] {
+    // These have three portraits, six and four.
+    for choice in ["First Light, 0 stars", "West Wind, 0 stars", "Season"] {
+      if choice == "Season" { choose_season(tab, "7") } else { tab.click(choice) }
+      tab.focus("Start")
+
+      // Keys start and resume the day from wherever the page has been left.
+      for key in ["space", "escape"] {
+        tab.scroll_by(css("#garden"), 0.0, pixels)
+        tab.press(key)
+        expect tab.is_enabled("Pause")
+        expect_pause_in_window(tab, width, height)
+        tab.press("escape")
+      }
+    }
+  }
+}
