@@ -210,6 +210,10 @@ reading saved records back. REVIEWS.md lists the known bugs.
   controls, Pause, the score and every portrait are in view together, and the garden is at least 340
   pixels wide. In windows as small as 320 by 568 and 568 by 320, the garden and its controls are still
   in view, but some portraits may be below the window.
+- A browser's bars can leave just 375 by 553, 360 by 560, 320 by 568 or 667 by 331. When a day starts
+  or resumes there, Pause, the garden, the big button and the score are wholly in view, and Pause is
+  clear of the garden. At 375 by 553, so are both rivals' counts of alarms on days 3 and 7 of season 7.
+  On a short upright phone the row of gardens is at the very top, and scrolls away during a day.
 - Perfect timing earns three stars in each of the six gardens, and holding the button all day earns
   none. Every dot of the six is checked by playing its dive, and so are some close calls at other
   perches.

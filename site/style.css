@@ -425,6 +425,13 @@ progress::-moz-progress-bar { background: var(--fill); }
   }
 }
 
+/* Under a browser's bars, an upright phone is too short for all of that. The choice of garden goes
+   first, so that it alone scrolls away during a day, and Pause and the rivals' alarms stay in view. */
+@media (max-width: 30rem) and (max-height: 39rem) and (orientation: portrait) {
+  .game { row-gap: 0.25rem; }
+  nav { order: -1; }
+}
+
 /* Held sideways, the garden and its controls have the whole height, and all else goes beside them.
    The garden gives up some of its width to make room for two portraits in a row. */
 @media (max-height: 30rem) and (min-aspect-ratio: 5/3) {

@@ -5,13 +5,21 @@ import ./paint/stage
 import ./plane { height, width }
 import ./play
 
+const upright_phone = "(max-width: 30rem) and (orientation: portrait)"
+
 pub view GardenView() {
   // The page may have been scrolled to the portraits, or to a button that took the focus.
   task stay_in_view {
     run while play.phase is :demonstration | :waiting | :playing
     restart on play.phase, play.garden_index
 
-    Window.scroll_into_view("garden")
+    // A phone has no Escape. With Pause at its very top, the most portraits fit below. Held
+    // sideways, it has Pause level with the top of the garden.
+    if play.phase != :demonstration and Window.matches_media(upright_phone) {
+      Window.scroll_to("pause")
+    } else {
+      Window.scroll_into_view("garden")
+    }
   }
 
   <canvas

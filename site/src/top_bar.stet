@@ -28,6 +28,7 @@ pub view TopBar() {
     </nav>
     <div class="tools">
       <button
+        id="pause"
         class="ghost icon"
         aria-label="Pause"
         data-tip="Pause"
