@@ -99,9 +99,9 @@ PHONES = [(360, 640), (375, 667), (667, 375), (844, 390)]
 class Browser:
     """Speaks the DevTools protocol, which Chromium reads from file 3 and writes to file 4."""
 
-    def __init__(self, profile):
+    def __init__(self, profile, more_flags):
         program = os.environ.get("CHROME_PATH") or shutil.which("chromium")
-        flags = ["--headless", "--remote-debugging-pipe", f"--user-data-dir={profile}"]
+        flags = ["--headless", "--remote-debugging-pipe", f"--user-data-dir={profile}", *more_flags]
         if os.environ.get("STET_NO_BROWSER_SANDBOX"):
             flags.append("--no-sandbox")
         self.process = subprocess.Popen(
@@ -291,14 +291,14 @@ def give_up(*_):
     raise TimeoutError("the page never did what was awaited")
 
 
-def run(check):
+def run(check, flags=()):
     signal.signal(signal.SIGALRM, give_up)
     signal.alarm(300)
     files = functools.partial(QuietFiles, directory=os.environ["SITE"])
     server = http.server.ThreadingHTTPServer(("127.0.0.1", 0), files)
     threading.Thread(target=server.serve_forever, daemon=True).start()
     with tempfile.TemporaryDirectory(ignore_cleanup_errors=True) as profile:
-        browser = Browser(profile)
+        browser = Browser(profile, flags)
         try:
             check(browser, f"http://127.0.0.1:{server.server_port}/")
         finally:

@@ -137,4 +137,5 @@ def check_a_season(browser, address):
     assert open_day(browser, "Begin season") not in [todays, *gardens]
 
 
-run(check_a_season)
+if __name__ == "__main__":
+    run(check_a_season)

@@ -1,0 +1,96 @@
+#!/usr/bin/env python3
+"""Restarts Chromium's GPU process under the built page, and compares the pictures before and after."""
+import sys
+sys.dont_write_bytecode = True
+import time
+from real_browser import STEPPER, read_all, run
+from real_season import TICKER, choose
+
+# SwiftShader stands in for a GPU. Chromium would otherwise give up on it after three restarts.
+FLAGS = [
+    "--enable-gpu", "--use-angle=swiftshader", "--enable-unsafe-swiftshader", "--ignore-gpu-blocklist",
+    "--enable-gpu-rasterization", "--disable-gpu-process-crash-limit",
+]
+
+# Keeps every pen that the page takes, even for a canvas that's never shown.
+PEN_SPY = """
+window.pens = [];
+window.losses = 0;
+const getContext = HTMLCanvasElement.prototype.getContext;
+HTMLCanvasElement.prototype.getContext = function () {
+  this.addEventListener("contextlost", () => losses++);
+  pens.push(getContext.apply(this, arguments));
+  return pens.at(-1);
+};
+"""
+
+
+def visit(browser, address):
+    browser.open(address, STEPPER + TICKER + PEN_SPY)
+    browser.resize(900, 600)
+
+
+def restart_gpu(browser):
+    browser.value("losses = 0")
+    session, browser.session = browser.session, {}
+    browser.call("Browser.crashGpuProcess")
+    browser.session = session
+    browser.wait_for("losses > 0")
+
+
+def look(browser):
+    """Returns a picture of the page, once it can be drawn and has come to rest. No tick is played."""
+    browser.wait_for("pens.every(pen => !pen.isContextLost()) && document.getAnimations().length == 0")
+
+    # Reading a canvas's own pixels would take it off the GPU.
+    last, picture = None, ""
+    while picture != last:
+        browser.value("playFrames(1, 0)")
+        time.sleep(0.1)
+        last, picture = picture, browser.call("Page.captureScreenshot")["data"]
+
+    return picture
+
+
+def win_tansy_and_pause(browser):
+    choose(browser, "7")
+    browser.click("Begin season")
+    browser.value("playFrames(1)")
+    browser.click("Start")
+    browser.value("playTicks(80)")
+    browser.call("Input.dispatchKeyEvent", type="keyDown", key=" ")
+    browser.value("playTicks(72)")
+    browser.call("Input.dispatchKeyEvent", type="keyUp", key=" ")
+    browser.click("Pause")
+    assert read_all(browser, ".portrait canvas", "ariaLabel") == [
+        "Fern: Saw black", "Lilac: Saw black", "Tansy: Saw gold", "Spike: Saw black"]
+    assert read_all(browser, ".points") == ["0", "0", "+200", "0"]
+
+
+def lose_the_day(browser):
+    browser.click("Resume")
+    browser.value("playFrames(320)")
+    browser.wait_for('!!document.querySelector("tbody tr")')
+
+
+def take_the_second_try(browser):
+    browser.click("Try this day again")
+
+
+def check_a_paused_day(browser, address):
+    def pictures(interruption):
+        visit(browser, address)
+        win_tansy_and_pause(browser)
+        look(browser)
+        interruption(browser)
+        paused = look(browser)
+        lose_the_day(browser)
+        take_the_second_try(browser)
+        return paused, look(browser)
+
+    expected, restarted = pictures(lambda _: None), pictures(restart_gpu)
+    assert restarted[0] == expected[0], "the paused day didn't come back as it was"
+    assert restarted[1] == expected[1], "the second try doesn't look as it should"
+
+
+run(check_a_paused_day, FLAGS)
