@@ -77,20 +77,36 @@ def take_the_second_try(browser):
     browser.click("Try this day again")
 
 
-def check_a_paused_day(browser, address):
-    def pictures(interruption):
-        visit(browser, address)
-        win_tansy_and_pause(browser)
-        look(browser)
-        interruption(browser)
-        paused = look(browser)
-        lose_the_day(browser)
-        take_the_second_try(browser)
-        return paused, look(browser)
-
-    expected, restarted = pictures(lambda _: None), pictures(restart_gpu)
-    assert restarted[0] == expected[0], "the paused day didn't come back as it was"
-    assert restarted[1] == expected[1], "the second try doesn't look as it should"
+def watch_a_demonstration(browser):
+    browser.click("The Neighbor, 0 stars")
+    browser.value("playFrames(8)")
 
 
-run(check_a_paused_day, FLAGS)
+STEPS = [watch_a_demonstration, win_tansy_and_pause, lose_the_day, take_the_second_try]
+
+
+def check_every_picture(browser, address):
+    """Whatever is on the page, it has to look just as it does in a visit with no restart."""
+    visit(browser, address)
+    expected = []
+    for step in STEPS:
+        step(browser)
+        expected.append(look(browser))
+
+    visit(browser, address)
+    for step, picture in zip(STEPS, expected):
+        step(browser)
+        assert look(browser) == picture, f"an earlier restart spoiled {step.__name__}"
+        restart_gpu(browser)
+        assert look(browser) == picture, f"the page didn't come back after {step.__name__}"
+
+    # Here the game goes on, and makes new pictures, while the browser still can't draw.
+    visit(browser, address)
+    look(browser)
+    for step, picture in zip(STEPS, expected):
+        restart_gpu(browser)
+        step(browser)
+        assert look(browser) == picture, f"a restart during {step.__name__} spoiled it"
+
+
+run(check_every_picture, FLAGS)
