@@ -38,7 +38,8 @@ Hold Space, the big button or the garden itself to flare. Escape pauses.
 A portrait shows the last color of the latest flash, or black or leaves if there was none, and its
 strip shows all of that flash. An admirer who's won keeps the flash that won her, whatever she sees
 later, and a rival keeps a mark for each alarm. Leaves block only the view, and never shade him from
-the sun.
+the sun. Each portrait shows what its bird saw whenever the browser can draw, so if its graphics
+restart, the portraits and the garden come back by themselves.
 
 ## Seasons
 
@@ -238,9 +239,12 @@ reading saved records back. REVIEWS.md lists the known bugs.
 - test/real_season.py plays season 7 twice, on different dates and with different flashes. It checks
   that each name is in the same place, that each garden appears within a second, and that day 7's
   names can be read on a phone. It loses that day once, and finds the same perches on its second try.
+- test/real_gpu.py restarts Chromium's GPU process in a demonstration, a pause, the results and a
+  second try. Each time, the whole page has to look as it does with no restart. The GPU is one that
+  draws in software.
 - A name goes below its perch, or in front of the bird if it would hide a clump of leaves there.
 
-Nothing checks the scenery, or the pitch of the notes.
+Nothing checks what the scenery looks like, or the pitch of the notes.
 
 ## The code
 

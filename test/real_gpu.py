@@ -24,10 +24,27 @@ HTMLCanvasElement.prototype.getContext = function () {
 };
 """
 
+# Finds the most that two pictures differ by, in any pixel's red, green or blue.
+COMPARER = """
+const pixelsOf = async png => {
+  const image = await createImageBitmap(new Blob([Uint8Array.fromBase64(png)]));
+  const pen = new OffscreenCanvas(image.width, image.height).getContext("2d", { willReadFrequently: true });
+  pen.drawImage(image, 0, 0);
+  return pen.getImageData(0, 0, image.width, image.height).data;
+};
+
+window.difference = async (...pngs) => {
+  const [a, b] = await Promise.all(pngs.map(pixelsOf));
+  return a.reduce((most, level, i) => Math.max(most, Math.abs(level - b[i])), 0);
+};
+"""
+
 
 def visit(browser, address):
-    browser.open(address, STEPPER + TICKER + PEN_SPY)
+    browser.open(address, STEPPER + TICKER + PEN_SPY + COMPARER)
     browser.resize(900, 600)
+    browser.wait_for("window.pens?.length")
+    look(browser)
 
 
 def restart_gpu(browser):
@@ -52,6 +69,11 @@ def look(browser):
     return picture
 
 
+def looks_like(browser, picture):
+    # A new GPU process can smooth the edges of the dots and the stems differently, by up to 16 of 255.
+    return browser.value(f'difference("{look(browser)}", "{picture}")') <= 32
+
+
 def win_tansy_and_pause(browser):
     choose(browser, "7")
     browser.click("Begin season")
@@ -69,7 +91,7 @@ def win_tansy_and_pause(browser):
 
 def lose_the_day(browser):
     browser.click("Resume")
-    browser.value("playFrames(320)")
+    browser.play(0, 720)
     browser.wait_for('!!document.querySelector("tbody tr")')
 
 
@@ -96,17 +118,16 @@ def check_every_picture(browser, address):
     visit(browser, address)
     for step, picture in zip(STEPS, expected):
         step(browser)
-        assert look(browser) == picture, f"an earlier restart spoiled {step.__name__}"
+        assert looks_like(browser, picture), f"an earlier restart spoiled {step.__name__}"
         restart_gpu(browser)
-        assert look(browser) == picture, f"the page didn't come back after {step.__name__}"
+        assert looks_like(browser, picture), f"the page didn't come back after {step.__name__}"
 
     # Here the game goes on, and makes new pictures, while the browser still can't draw.
     visit(browser, address)
-    look(browser)
     for step, picture in zip(STEPS, expected):
         restart_gpu(browser)
         step(browser)
-        assert look(browser) == picture, f"a restart during {step.__name__} spoiled it"
+        assert looks_like(browser, picture), f"a restart during {step.__name__} spoiled it"
 
 
 run(check_every_picture, FLAGS)

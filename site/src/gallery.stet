@@ -50,7 +50,7 @@ view Card(watcher: Watcher, portrait: Portrait) {
       height="160"
       role="img"
       aria-label="{watcher.name}: {caption(portrait)}"
-      on.mount={if element.get_context("2d") is some(pen) { cameo.paint(pen, portrait) }}
+      on.mount={keep_painted(element, portrait)}
     ></canvas>
     <div class="facts">
       <hgroup><h3>{watcher.name}</h3> <p class="points">{signed(portrait.points())}</p></hgroup>
@@ -67,6 +67,13 @@ view Card(watcher: Watcher, portrait: Portrait) {
       </div>
     </div>
   </li>
+}
+
+// The browser wipes every canvas when its graphics restart.
+fn keep_painted(canvas: HTMLCanvasElement, portrait: Portrait) {
+  pen = canvas.get_context("2d") else return
+  cameo.paint(pen, portrait)
+  canvas.on_contextrestored(_ => cameo.paint(pen, portrait))
 }
 
 view Standing(portrait: Portrait) {

@@ -43,6 +43,9 @@ pub fn animate(canvas: HTMLCanvasElement) {
   backdrop = document.create_element("canvas")
   pen = canvas.get_context("2d") else return
   backdrop_pen = backdrop.get_context("2d") else return
+
+  // The browser wipes every canvas when its graphics restart, and a frame repaints only the front.
+  backdrop.on_contextrestored(_ => stage.paint_backdrop(backdrop_pen, play.today))
   var painted: (Text, Int) = ("", 0)
   var last_frame: F64? = none
   loop {
