@@ -5,8 +5,11 @@ import ./day { Day }
 import ./gardens { gardens }
 import ./helpers {
   black, blue, card, color_in_garden, color_in_portrait, flare, gold, green, is_leafy, orange, red,
-  marks, score, start, throat_seen_by, violet, worth,
+  choose_season, marks, open_page, play_day, play_ticks, score, start, throat_seen_by, violet,
+  worth,
 }
+import ./players { Player }
+import ./season { Season }
 
 with test_tabs
 
@@ -48,6 +51,31 @@ test "each admirer's dots mark her good dives" {
   expect tab.name_of(css("#portrait-Goldie .forecast")) == "Good dives: 4, 5"
   expect tab.count(css("#portrait-Poppy .good.now")) == 1
   expect tab.count(css("#portrait-Goldie .good:not(.now)")) == 2
+}
+
+test "a dot is lit for a dive that has only just enough of her color, and one flash there wins her" {
+  set_time_limit(2m)
+  (number, name, dots, rest, points) =
+    each((3, "Jade", "2, 3, 4", 3160, "+187"), (50, "Goldie", "1, 3, 4", 4844, "+189"))
+  tab = open_page()
+  choose_season(tab, "{number}")
+  expect tab.name_of(css("#portrait-{name} .forecast")) == "Good dives: {dots}"
+  tab.click("Start")
+  var model = Season(number)
+  play_ticks(tab, edit model, List.filled(rest, false) + List.filled(120, true))
+  expect tab.texts(css("#portrait-{name} .points")) == [points] and tab.count(css(".alarm")) == 0
+}
+
+test "a dot is dark for a dive that's one tick short" {
+  set_time_limit(2m)
+  tab = open_page()
+  choose_season(tab, "5")
+  expect tab.name_of(css("#portrait-Lilac .forecast")) == "Good dives: 1, 2"
+  choose_season(tab, "7")
+  var model = Season(7)
+  play_day(tab, edit model, Player {})
+  tab.click("Next day")
+  expect tab.name_of(css("#portrait-Sage .forecast")) == "Good dives: 2, 3"
 }
 
 test "each flash that a rival sees costs 100 points, and the third ends the day" {
