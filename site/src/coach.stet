@@ -16,7 +16,26 @@ pub fn is_opening(garden: Garden, scene: Scene, watcher: Watcher) -> Bool {
 
 // For each dive, whether its openings add up to enough to win this watcher.
 pub fn good_dives(garden: Garden, watcher: Watcher) -> List<Bool> {
+  claim result.size == garden.dives
+  claim every dive, is_good in result {
+    is_good == (ticks_on_offer(garden, watcher, dive * 7680, (dive + 1) * 7680) >= 72)
+  }
+
   List.filled_by(garden.dives, dive => is_good_dive(garden, watcher, dive))
+}
+
+// A tick of flaring shows the beat that it ends on.
+spec fn ticks_on_offer(garden: Garden, watcher: Watcher, from: Int, to: Int) -> Int {
+  range_list(from + 1, to + 1)
+    .count(beat => 0 <= beat <= Int.max_value() and charms_her_unseen(garden, watcher, beat))
+}
+
+spec fn charms_her_unseen(garden: Garden, watcher: Watcher, beat: Int) -> Bool {
+  scene = garden.scene_at(beat)
+  is_liked = scene.sight_from(watcher.perch) is :color(hue) and watcher.role == :admirer(hue)
+  is_liked and every other in garden.watchers {
+    other.role != :rival or scene.sight_from(other.perch) is :black | :leaves
+  }
 }
 
 // This steps through the dive as the ticks of a day would, since a close call can turn on one.

@@ -1,4 +1,6 @@
 // These go by the ticket's words, and by playing. They share nothing with fairness.stet.
+import codec
+import sha256
 import ./coach
 import ./day { Day }
 
@@ -118,4 +120,13 @@ test "season 7 has the gardens that it has always had" {
     "loop 620: Iris 115,491 Honey 134,327 Jade 864,525 Pansy 711,547 Rusty 365,542 Flint 905,278; 512,553 r32~33 604,243 r37~24",
     "loop 600: Skye 872,530 Pansy 79,391 Goldie 140,134 Fern 892,153 Briar 249,506 Rufus 95,546; 505,291 r35~21 739,509 r36~23",
   ]
+}
+
+test "so do twelve seasons in all" {
+  set_time_limit(2m)
+  sketches =
+    sampled_seasons.flat_map(season => List.filled_by(7, i => sketch(garden_for(season, i + 1))))
+
+  expect codec.hex(sha256.sha256(sketches.join("\n")))
+    == "b62e056c59264d5bc40dc32a00304d5812a28c95fd89f4cd7e4d87629c219bf2"
 }

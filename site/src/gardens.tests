@@ -27,6 +27,26 @@ test "the moving sun brings Poppy's hue in the morning, and Goldie's in the even
   expect coach.good_dives(first_light, first_light.watchers[2]) == [false, false, false, true, true]
 }
 
+test "the six gardens have the dots that they've always had" {
+  dots = gardens.map(garden => {
+    admirers = garden.watchers.filter(watcher => watcher.role != :rival)
+    admirers.map(it => coach.good_dives(garden, it).map(dot_for).join("")).join(" ")
+  })
+
+  expect dots == [
+    "ooo.. .oo.. ...oo",
+    "oo.... .ooo.o ..ooo.",
+    "..ooo. .oooo. ..oooo",
+    "oo.... ooo... ooo..o ...ooo",
+    "oo.... ....oo .ooo.. .ooooo",
+    "oo...oo oooo... ...oooo",
+  ]
+}
+
+fn dot_for(is_lit: Bool) -> Text {
+  if is_lit { "o" } else { "." }
+}
+
 test "an alarm loses the second star, and its cost can lose the third" {
   // Three perfect wins and an alarm make 500 of the 510 needed, and four make 700 of 680.
   (garden, goals) = each((neighbor, [true, false, false]), (west_wind, [true, false, true]))
