@@ -27,9 +27,10 @@ Hold Space, the big button or the garden itself to flare. Escape pauses.
   the last admirer is won at that same instant, the day counts as won.
 - Flaring slows time to a quarter. He has three seconds of energy. In the six gardens, each new dive
   restores one.
-- The sun shifts the colors, so the lit dots on a portrait mark the dives that are enough by
-  themselves to win her with no alarm. A dive that gives only part of her color stays dark, even when
-  that part is all she still needs.
+- The sun shifts the colors, so the lit dots on a portrait mark her good dives. Count every instant of
+  a dive at which flaring would show her her hue and show no rival any color. Her dot is lit exactly
+  when those add up to the 72 ticks that win her. A tick belongs to the dive in which it begins. A dive
+  with fewer stays dark, even when they're all she still needs.
 - Choosing a garden, even the same one, abandons the day without asking.
 - A touch acts only on what was under the finger when it went down. Lifting it never presses a button
   that has appeared there since, or scrolled there. A press on a label in the garden's sky is a press
@@ -143,6 +144,10 @@ portraits. All of this is proved:
 the rest of the day, even on a second try, and that the score is at most 200 for each admirer who's
 won.
 
+**A lit dot is a good dive.** It's proved that a dive counts as good exactly when it has at least 72
+instants at which flaring would show her her hue and no rival any color. Showing that as her dots is
+only tested. The proof doesn't say that one day's play can catch every one of those instants.
+
 **A day ends as it should.** It's proved that the day is won exactly when every admirer is, even at
 the instant of a third alarm, of running out of energy or of sunset. Otherwise the third alarm of
 that try ends it, or else being worn out, which happens only in a season, or else sunset. No tick
@@ -157,8 +162,8 @@ right, that a garden is always found and found quickly, and that a second try ca
 too.
 
 **A number always gives the same gardens.** It's proved that each day's garden depends only on the
-season's number and on which day it is. A test pins season 7's, since any change to how they're made
-would change every season.
+season's number and on which day it is. Tests pin twelve seasons' gardens, since any change to how
+they're made would change every season.
 
 **The season's total is exactly the points on its days' portraits.** That's proved, and so is this:
 
@@ -194,7 +199,7 @@ above what was earned, and leaves the other gardens' alone.
 
 ### What's only tested
 
-Besides what's named above, that's pausing, the announcements' words, the dots, a season's rows, and
+Besides what's named above, that's pausing, the announcements' words, a season's rows, and
 reading saved records back. REVIEWS.md lists the known bugs.
 
 - Page tests play whole days, and read back the figures, each portrait's picture, worth and marks,

@@ -1,5 +1,5 @@
 // Looks ahead through a day, to hint at good dives and to play a demonstration.
-import ./day { Day, cruising_pace, flaring_pace }
+import ./day { Day, flaring_pace }
 import ./flight { beats_per_dive }
 import ./garden { Garden, Watcher }
 import ./portrait { charm_to_win }
@@ -38,19 +38,20 @@ spec fn charms_her_unseen(garden: Garden, watcher: Watcher, beat: Int) -> Bool {
   }
 }
 
-// This steps through the dive as the ticks of a day would, since a close call can turn on one.
+// Any beat can be an opening, however short, so none is skipped.
 fn is_good_dive(garden: Garden, watcher: Watcher, dive: Int) -> Bool {
-  var beat = dive * beats_per_dive, charm = 0
-  while beat < (dive + 1) * beats_per_dive and charm < charm_to_win {
-    if is_opening(garden, garden.scene_at(beat + flaring_pace), watcher) {
-      beat += flaring_pace
-      charm += 1
-    } else {
-      beat += cruising_pace
-    }
+  require dive >= 0
+  claim result == (ticks_on_offer(garden, watcher, dive * 7680, (dive + 1) * 7680) >= 72)
+
+  var charm = 0
+  for beat in dive * beats_per_dive + 1..=(dive + 1) * beats_per_dive {
+    invariant charm == ticks_on_offer(garden, watcher, dive * 7680, beat - 1) and charm < 72
+
+    if is_opening(garden, garden.scene_at(beat), watcher) { charm += 1 }
+    if charm == charm_to_win { return true }
   }
 
-  charm == charm_to_win
+  false
 }
 
 // Whether a player with perfect timing would hold the button for the next tick.

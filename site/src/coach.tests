@@ -1,3 +1,4 @@
+import ./gardener { garden_for }
 import ./gardens { gardens }
 import ./optics { Hue }
 import ./plane { Spot }
@@ -9,9 +10,14 @@ fn can_win_unseen(garden: Garden, index: Int, dive: Int) -> Bool {
   var day = Day(garden)
   while day.dive() < dive { day.tick(false) }
   while day.dive() == dive and day.ending() is none {
+    // A tick of cruising is four beats, so he flares early wherever one would pass over her color.
+    is_near = [1, 2, 3, 4].any(
+      ahead => garden.scene_at(day.beat + ahead).sight_from(admirer.perch) is :color(hue)
+        and admirer.role == :admirer(hue)
+    )
+
     next = garden.scene_at(day.beat + 1)
-    is_liked = next.sight_from(admirer.perch) is :color(hue) and admirer.role == :admirer(hue)
-    day.tick(is_liked and rivals.all(rival => next.sight_from(rival.perch) is :black | :leaves))
+    day.tick(is_near and rivals.all(rival => next.sight_from(rival.perch) is :black | :leaves))
   }
 
   expect day.alarm_count() == 0
@@ -34,4 +40,12 @@ test "the dots are right wherever she perches, even when it's a close call" {
   admirer = Watcher { name: "", role: :admirer(each(Hue.all)), perch }
   garden = Garden { ..gardens[0], dives: 4, watchers: [admirer] }
   expect good_dives(garden, admirer) == List.filled_by(4, dive => can_win_unseen(garden, 0, dive))
+}
+
+// Her dive 3 has 72 ticks, and the last of them ends just as dive 4 begins.
+test "a dive's very last tick counts toward it" {
+  garden = garden_for(106, 1)
+  coral = garden.watchers.first_where(it => it.name == "Coral") else panic("she's there")
+  expect good_dives(garden, coral)[2]
+  expect is_opening(garden, garden.scene_at(3 * 7680), coral)
 }
