@@ -200,7 +200,7 @@ above what was earned, and leaves the other gardens' alone.
 ### What's only tested
 
 Besides what's named above, that's pausing, the announcements' words, a season's rows, and
-reading saved records back. REVIEWS.md lists the known bugs.
+reading saved records back.
 
 - Page tests play whole days, and read back the figures, each portrait's picture, worth and marks,
   and the widths in a strip. At a few instants, they compare the canvas with the rules: the fan's hues
@@ -251,6 +251,17 @@ reading saved records back. REVIEWS.md lists the known bugs.
 
 Nothing checks what the scenery looks like, or the pitch of the notes.
 
+## Known limits
+
+- **High contrast.** With forced colors, as in Windows' contrast themes, the dots, the marks, the
+  strips' colors and the bars for energy and daylight can't be seen. The words and the pictures stay.
+- **Large type.** With the browser's font at 24 pixels, the big button is squeezed at 360 by 640, and
+  its words are cut off.
+- **The last burst can stay up.** If the tab is hidden just after a season's last win, its points and
+  hearts don't fade, and are drawn in the other days' gardens when their rows are chosen.
+
+REVIEWS.md has the reviews' other remarks.
+
 ## The code
 
 It's all in site/src.
@@ -260,7 +271,7 @@ It's all in site/src.
 | The rules | angles, optics, spectrum, plane, leaves, flight, scene, garden, portrait, day, news, records |
 | The gardens, and the coach who plays the demonstration | gardens, coach |
 | Seasons, and making up their gardens | season, season_records, gardener, fairness, layout |
-| The page's state | play, sound |
+| The page's state | play, sound, touch |
 | The views | app, top_bar, garden_view, controls, gallery, notices, help, season_chooser, season_results, day_rows |
 | The canvas painting | hues, paint/ |
 

@@ -1,5 +1,8 @@
 # Reviews
 
+Each review describes the game as it was then. Pause now stays in view, and every bug has been mended
+but the last burst that stays up, which is among README.md's known limits.
+
 ## 8 January 2027, at 87edeb4
 
 Two bugs were found, both on the built page in Chromium. Touch was emulated, and no real phone was
