@@ -68,7 +68,7 @@ test "a tap that comes just too late doesn't skip a garden's results" {
 }
 
 // The ways in which buttons appear while a finger is down.
-type Arrival = season_results | pause | help | chooser
+type Arrival = season_results | pause | pause_by_mouse | help | chooser
 
 // Leaves a season's first day running, a moment before the buttons appear.
 fn approach(tab: BrowserTab, arrival: Arrival) {
@@ -82,6 +82,7 @@ fn arrive(tab: BrowserTab, arrival: Arrival) -> Str {
   match arrival {
     :season_results => wait(500ms)
     :pause => tab.press("escape")
+    :pause_by_mouse => tab.click("Pause")
     :help => tab.press_in("How to play", "enter")
     :chooser => tab.press_in("Season", "enter")
   }
