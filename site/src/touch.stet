@@ -4,15 +4,20 @@
 // appeared, or the page may have scrolled.
 import browser
 
-// What the latest finger went down on, unless the mouse has been pressed since.
+// What the latest finger went down on.
 var touched: Element? = none
+
+// Whether it was a finger, and not the mouse, that last went down or came up.
+var is_by_touch = false
 
 // These listeners come before any handler, so they cover every control on the page.
 pub fn stop_stray_taps() {
-  window.on_pointerdown(
-    event => @touched = if event.pointer_type == "mouse" { none } else { aim_of(event) },
-    capture: true,
-  )
+  window.on_pointerdown(event => {
+    @is_by_touch = event.pointer_type != "mouse"
+    if @is_by_touch { @touched = aim_of(event) }
+  }, capture: true)
+
+  window.on_pointerup(event => @is_by_touch = event.pointer_type != "mouse", capture: true)
 
   // A tap's mousedown moves the focus, and then its click presses.
   window.on_mousedown(event => stop_if_astray(event), capture: true)
@@ -21,7 +26,7 @@ pub fn stop_stray_taps() {
 
 fn stop_if_astray(event: MouseEvent) {
   is_from_key = event.detail == 0
-  if @touched is none or is_from_key or aim_of(event) == @touched { return }
+  if not @is_by_touch or is_from_key or aim_of(event) == @touched { return }
   event.prevent_default()
   event.stop_immediate_propagation()
 }
