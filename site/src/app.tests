@@ -4,7 +4,7 @@ import ./garden { Garden }
 import ./gardens { gardens }
 import ./helpers {
   card, choose_season, play_day, color_in_garden, color_in_portrait, flare, gold, green, marks,
-  open_phone, orange, start,
+  open_phone, orange, rest_and_flare, score, start,
 }
 import ./news
 import ./players { Player }
@@ -162,6 +162,33 @@ test "every win and alarm of a day is announced once, in order, and a new day st
   tab.click("{gardens[index].name}, 0 stars")
   tab.click("Start")
   expect tab.texts(css("#news")).join("") == ""
+}
+
+test "two admirers who are won on one tick are both scored and announced" {
+  set_time_limit(2m)
+  tab = start()
+  rest_and_flare(tab, [5462, 71])
+  expect score(tab) == "0" and tab.count(css("#news p")) == 0
+  rest_and_flare(tab, [0, 1])
+  expect score(tab) == "400" and tab.texts(css(".won h3")) == ["Poppy", "Fern"]
+  expect tab.texts(css("#news p")) == [
+    "Poppy saw orange and is won, for 200 points.",
+    "Fern saw green and is won, for 200 points.",
+  ]
+}
+
+test "a win and an alarm on one tick are both scored and announced" {
+  set_time_limit(2m)
+  tab = start(garden: "Figure of Eight")
+  rest_and_flare(tab, [11_379, 71, 15])
+  expect score(tab) == "0" and tab.count(css("#news p")) == 0
+  rest_and_flare(tab, [0, 1])
+  expect score(tab) == "100"
+  expect tab.texts(css(":is(#portrait-Jade, #portrait-Burr) .points")) == ["+200", "-100"]
+  expect tab.texts(css("#news p")) == [
+    "Jade saw green and is won, for 200 points.",
+    "Burr saw violet and raised the alarm, for -100 points.",
+  ]
 }
 
 const phone_windows = [(360, 640), (375, 667), (667, 375), (844, 390)]

@@ -1,5 +1,5 @@
 import test_tabs { BrowserTab, css, role, wait }
-import ./helpers { flare, start }
+import ./helpers { card, choose_season, energy, flare, open_phone, start, wait_ticks }
 
 with test_tabs
 
@@ -46,6 +46,48 @@ test "he flares until the last finger lifts, or the touch is interrupted" {
   expect is_flaring(tab)
   tab.cancel_touch()
   expect not is_flaring(tab)
+}
+
+test "Space and the mouse, held in turn with no gap between them, make one flash" {
+  tab = start()
+  tab.key_down("space")
+  wait_ticks(tab, 24, is_flaring: true)
+  tab.hover(css("#garden"))
+  tab.pointer_down()
+  wait_ticks(tab, 24, is_flaring: true)
+  tab.key_up("space")
+  wait_ticks(tab, 24, is_flaring: true)
+  tab.pointer_up()
+  expect not is_flaring(tab) and energy(tab) == 720 - 72
+  expect tab.texts(css(".energy")) == ["Energy 90%"]
+  expect card(tab, "Poppy") == "Poppy 0 Loves orange 68% Saw red Worth 189"
+  expect tab.count(css("#portrait-Poppy .strip i")) == 2
+  for i, (hue, ticks) in [("orange", 49), ("red", 23)] {
+    stretch = css("#portrait-Poppy .strip .sight-{hue}:nth-child({i + 1})")
+    expect tab.attribute(stretch, "style") == "flex-grow: {ticks};"
+  }
+}
+
+test "the finger that starts a season's day doesn't flare, however long it stays" {
+  set_time_limit(2m)
+  tab = open_phone("First Light", 360, 640)
+  choose_season(tab, "7")
+
+  // The label passes its presses to the garden.
+  (aim, words, target) = each(("#flare", "Start", "#flare"), (".tag", "Season 7", "#garden"))
+  (box, under) = (tab.bounding_box(css(aim, text: words)), tab.bounding_box(css(target)))
+  (x, y) = (box.x + box.width / 2.0, box.y + box.height / 2.0)
+  tab.finger_down(css(target), x - under.x, y - under.y)
+  wait(1s)
+  expect beat(tab) == 960 and tab.count(css("#flare.flaring")) == 0
+  expect energy(tab) == 720 and tab.texts(css(".energy")) == ["Energy 100%"]
+  tab.finger_up()
+
+  tab.finger_down(css("#flare"), 50.0, 20.0)
+  wait_ticks(tab, 24, is_flaring: true)
+  expect tab.count(css("#flare.flaring")) == 1
+  tab.finger_up()
+  expect not is_flaring(tab) and energy(tab) == 696
 }
 
 test "an interrupted touch on the button lets go, and a right click doesn't flare" {

@@ -129,6 +129,22 @@ pub fn play_ticks(tab: BrowserTab, edit model: Season, presses: [Bool]) {
   tab.set_frame_rate(10)
 }
 
+// Rests and flares in turn, for exactly so many ticks each.
+pub fn rest_and_flare(tab: BrowserTab, runs: [Int]) {
+  for i, ticks in runs {
+    is_held = i % 2 == 1
+    if is_held { tab.key_down("space") }
+    wait_ticks(tab, ticks, is_flaring: is_held)
+    if is_held { tab.key_up("space") }
+  }
+}
+
+pub fn wait_ticks(tab: BrowserTab, ticks: Int, is_flaring: Bool = false) {
+  pace = if is_flaring { 1 } else { 4 }
+  run_until(tab, gauge(tab, "daylight") + pace * ticks, pace)
+  tab.set_frame_rate(10)
+}
+
 // The frames get shorter as the beat gets near, so that none runs past it.
 fn run_until(tab: BrowserTab, beat: Int, pace: Int) {
   loop {

@@ -1,6 +1,6 @@
 import test_tabs { BrowserTab, becomes_true, css, open_tab, wait }
 import ./gardens { gardens }
-import ./helpers { flare, score, start }
+import ./helpers { choose_season, flare, rest_and_flare, score, start }
 
 with test_tabs
 
@@ -85,6 +85,29 @@ test "a day that ends with admirers waiting earns no stars" {
   expect tab.stored(:local, "records") is none
   tab.click("Play again")
   expect score(tab) == "0" and tab.is_enabled("Hold to flare")
+}
+
+test "the last garden leads nowhere, and neither that nor its best win carries into a season" {
+  set_time_limit(5m)
+  tab = start(garden: "Figure of Eight")
+  rest_and_flare(tab, [143, 72, 609, 72, 5537, 72])
+  wait(1600ms)
+  expect tab.is_visible("Every heart is yours") and tab.is_visible("600 points")
+  expect tab.count(css(".results .earned")) == 3
+  expect tab.texts(css(".results button")) == ["Play again"] and tab.is_focused("Play again")
+
+  tab.click("Play again")
+  wait(58s)
+  expect tab.is_visible("The day is over") and tab.is_visible("0 points")
+  expect tab.texts(css(".results .muted")) == ["Your best win here is 600."]
+  expect tab.count(css(".results .earned")) == 0 and tab.is_visible("Figure of Eight, 3 stars")
+
+  choose_season(tab, "7")
+  tab.click("Start")
+  rest_and_flare(tab, [80, 72, 1826, 58, 1685, 14, 1607, 72])
+  wait(1600ms)
+  expect tab.is_visible("600 points") and tab.count(css(".results .muted")) == 0
+  expect tab.texts(css(".results button")) == ["Next day"] and tab.is_focused("Next day")
 }
 
 test "a press on the garden starts the day, as does Space when no button has the focus" {

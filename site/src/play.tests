@@ -1,5 +1,8 @@
 import test_tabs { css, wait }
-import ./helpers { choose_season, color_in_garden, energy, flare, open_page, play_day, standing }
+import ./helpers {
+  choose_season, color_in_garden, energy, flare, open_page, play_day, rest_and_flare, score,
+  standing,
+}
 import ./players { Player }
 
 with test_tabs
@@ -73,6 +76,21 @@ test "choosing a garden, pressing Season or reloading abandons the season" {
 
   expect tab.is_visible("Demonstration") and tab.texts(css(".gallery h2")) == ["First Light"]
   expect tab.count(css(".season-total")) == 0
+}
+
+test "pressing Season in a season goes back to the garden that was chosen before it" {
+  set_time_limit(2m)
+  tab = open_page()
+  tab.click("West Wind, 0 stars")
+  choose_season(tab, "7")
+  tab.click("Start")
+  rest_and_flare(tab, [80, 72])
+  expect score(tab) == "200"
+  tab.click("Season")
+  tab.click("Cancel")
+  expect tab.is_visible("Demonstration") and tab.texts(css(".gallery h2")) == ["West Wind"]
+  expect tab.name_of(css("nav [aria-pressed=true]")) == "West Wind, 0 stars"
+  expect tab.stored_keys(:local).is_empty()
 }
 
 test "the same day of another season gets its own backdrop" {
