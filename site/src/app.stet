@@ -21,8 +21,8 @@ view Page() {
     <div class="stage">
       <GardenView/>
       if play.phase == :demonstration { <p class="tag">"Demonstration"</p> }
-      if play.phase == :waiting and play.this_season is some(season) {
-        <p class="tag">"Season {season.number}"</p>
+      if play.phase == :waiting and play.season_number is some(number) {
+        <p class="tag">"Season {number}"</p>
       }
       if play.today.is_second_try { <p class="tag second-try">"Second try"</p> }
     </div>

@@ -16,7 +16,7 @@ pub view Controls() {
       class.flaring={play.today.is_flaring}
       disabled={not @is_ready}
       autofocus={@is_ready}
-      on.click={if play.phase == :waiting { play.resume() }}
+      on.click={play.start_day()}
       on.pointerdown={press_pointer(event)}
       on.pointermove={}
       on.pointerup={play.release(:pointer(event.id))}

@@ -16,11 +16,12 @@ pub view Gallery() {
     tabindex={if play.is_season_over { some(0) } else { none }}
   >
     <header>
-      if play.this_season is some(season) {
-        <h2>"Day {play.shown_day} of {days_per_season}"</h2>
-        <p class="season-total">"Total " <b>{season.total().with_commas()}</b></p>
-      } else {
-        <h2>{play.garden.name}</h2>
+      match play.game {
+        :in_garden(_, day) => <h2>{day.garden.name}</h2>
+        :in_season(season, _) => {
+          <h2>"Day {play.shown_day} of {days_per_season}"</h2>
+          <p class="season-total">"Total " <b>{season.total().with_commas()}</b></p>
+        }
       }
       <p class="score">"Score " <b>{play.today.score().with_commas()}</b></p>
     </header>

@@ -9,9 +9,12 @@ pub view Notice() {
   match play.phase {
     :demonstration => <Welcome key={play.garden_index}/>
     :paused => <Pause/>
-    :over => match play.this_season {
-      some(season) if season.is_over() => <SeasonResults season={season}/>
-      else => <Results day={play.today}/>
+    :over => match play.game {
+      :in_garden(index, day) => <GardenResults index={index} day={day}/>
+      :in_season(season, _) if season.is_over() => <SeasonResults season={season}/>
+      :in_season(season, _) => <DayResults day={season.today}>
+        <button class="primary" autofocus on.click={play.pass_night()}>"Next day"</button>
+      </DayResults>
     }
     :waiting | :playing | :lingering => {}
   }
@@ -23,16 +26,16 @@ view Welcome() {
       <h2>"Show each admirer her favorite color"</h2>
       <p>{play.garden.advice}</p>
     </div>
-    <button class="primary" autofocus on.click={play.start()}>"Start"</button>
+    <button class="primary" autofocus on.click={play.start_day()}>"Start"</button>
   </section>
 }
 
 view Pause() {
   <section class="notice">
     <h2>"Paused"</h2>
-    if play.this_season is not none { <p class="muted">"Starting over goes back to day 1."</p> }
+    if play.season_number is not none { <p class="muted">"Starting over goes back to day 1."</p> }
     <footer>
-      <button on.click={play.start()}>"Start over"</button>
+      <button on.click={play.start_over()}>"Start over"</button>
       <button class="primary" autofocus on.click={play.resume()}>"Resume"</button>
     </footer>
   </section>
@@ -49,9 +52,24 @@ pub view OneStarNote() {
   <p class="one-star muted">"A second try earns just one star."</p>
 }
 
-view Results(day: Day) {
+view GardenResults(index: Int, day: Day) {
+  can_go_on = day.ending() == :courted and index + 1 < gardens.size
+
+  <DayResults day={day}>
+    <button class.primary={not can_go_on} autofocus={not can_go_on} on.click={play.start_over()}>
+      "Play again"
+    </button>
+    if can_go_on {
+      <button class="primary" autofocus on.click={play.choose_garden(index + 1)}>
+        "Next garden"
+      </button>
+    }
+  </DayResults>
+}
+
+// Its children are the buttons.
+view DayResults(day: Day, children: view()) {
   ending = day.ending() else return
-  can_go_on = ending == :courted and play.garden_index + 1 < gardens.size
   goals = ["Win every admirer", "Do it with no alarms", "Do it with {day.fine_score()} points"]
 
   <section class="notice results">
@@ -71,19 +89,6 @@ view Results(day: Day) {
       }
     </ul>
     if day.is_second_try { <OneStarNote/> }
-    <footer>
-      if play.this_season is not none {
-        <button class="primary" autofocus on.click={play.pass_night()}>"Next day"</button>
-      } else {
-        <button class.primary={not can_go_on} autofocus={not can_go_on} on.click={play.start()}>
-          "Play again"
-        </button>
-        if can_go_on {
-          <button class="primary" autofocus on.click={play.visit(play.garden_index + 1)}>
-            "Next garden"
-          </button>
-        }
-      }
-    </footer>
+    <footer>children()</footer>
   </section>
 }

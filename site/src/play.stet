@@ -1,9 +1,9 @@
 // The state of the game that's on the page.
 import storage
 import ./coach
-import ./day { Day, ticks_per_second }
+import ./day { ticks_per_second }
+import ./game { Game, demonstration_of }
 import ./gardener { SeasonNumber }
-import ./gardens { gardens }
 import ./news { News }
 import ./paint/effects { Effects }
 import ./records { Best, Records }
@@ -23,24 +23,19 @@ pub type Phase = demonstration | waiting | playing | paused | lingering | over
 // Whatever is holding the button down. He flares until all of them have let go.
 pub type Hold = key(Text) | pointer(Int)
 
+pub var game = demonstration_of(0)
 pub var phase = Phase.demonstration
-pub var garden_index = 0
-var garden_day = coach.before_first_flash(gardens[0])
-
-// While there's a season, it takes the place of the day in one of the six gardens.
-pub var this_season: Season? = none
 
 // Once a season is over, any of its days can be shown again as it ended.
 var chosen_day: Int? = none
-pub live shown_day = @chosen_day else @this_season?.day_number() else 1
-
-pub live today = match @this_season {
-  some(played) => played.earlier.get(@shown_day - 1) else played.today
-  none => @garden_day
-}
-
-pub live is_season_over = @phase == :over and @this_season?.is_over() == true
+pub live shown_day = @chosen_day else @game.day_number()
+pub live today = @game.day(@shown_day)
 pub live garden = @today.garden
+
+// The game changes on every tick, so a view that needs only these isn't drawn again for each.
+pub live garden_index = if @game is :in_garden(index, _) { some(index) } else { none }
+pub live season_number = if @game is :in_season(season, _) { some(season.number) } else { none }
+pub live is_season_over = @phase == :over and @game is :in_season(season, _) and season.is_over()
 
 pub var effects = Effects()
 pub var todays_news: List<News> = []
@@ -55,48 +50,46 @@ pub live bests = @saved.value.by_garden
 live saved_seasons = storage.slot("seasons", SeasonRecords {}, from_text: season_records.read)
 pub live season_bests = @saved_seasons.value
 
-pub fn visit(index: Int) {
-  @garden_index = index
-  @this_season = none
-  begin(coach.before_first_flash(gardens[index]))
-  @phase = :demonstration
-}
-
-// In a season, this goes back to day 1.
-pub fn start() {
-  if @this_season?.number is some(number) { return begin_season(number) }
-  begin(Day(@garden))
-  resume()
+pub fn choose_garden(index: Int) {
+  @game = demonstration_of(index)
+  open_day(:demonstration)
 }
 
 pub fn begin_season(number: SeasonNumber) {
-  @this_season = Season(number)
-  wait_at_dawn()
+  @game = @game.replaced_by_season(number)
+  open_day(:waiting)
+}
+
+pub fn abandon_season() {
+  if @game is :in_season(_, last_index) { choose_garden(last_index) }
+}
+
+// The player takes over from a demonstration, or lets a season's day leave its dawn.
+pub fn start_day() {
+  if @phase == :demonstration { start_over() } else if @phase == :waiting { run() }
+}
+
+pub fn start_over() {
+  @game = @game.started_over()
+  open_day(:waiting)
+  if @game is :in_garden(_, _) { run() }
 }
 
 pub fn pass_night() {
-  if edit @this_season is some(played) { played.pass_night() }
-  wait_at_dawn()
+  if edit @game is :in_season(season, _) { season.pass_night() }
+  open_day(:waiting)
 }
 
 pub fn try_again() {
-  if edit @this_season is some(played) { played.try_again() }
-  wait_at_dawn()
+  if edit @game is :in_season(season, _) { season.try_again() }
+  open_day(:waiting)
 }
 
 pub fn look_back(day: Int) { @chosen_day = day }
 
-fn wait_at_dawn() {
-  clear_last_day()
-  @phase = :waiting
-}
-
-fn begin(take fresh_day: Day) {
-  @garden_day = fresh_day
-  clear_last_day()
-}
-
-fn clear_last_day() {
+// Nothing of the last day stays on the page.
+fn open_day(phase: Phase) {
+  @phase = phase
   @chosen_day = none
   @effects = Effects()
   @todays_news = []
@@ -106,16 +99,19 @@ pub fn pause() {
   if @phase == :playing { @phase = :paused }
 }
 
-// A release may have gone unheard while the game was stopped, so this begins with nothing held.
 pub fn resume() {
+  if @phase == :paused { run() }
+}
+
+// A release may have gone unheard while the game was stopped, so this begins with nothing held.
+fn run() {
   @holds = Set<Hold>()
   @has_fresh_press = false
   @phase = :playing
 }
 
 pub fn press(hold: Hold) {
-  if @phase == :demonstration { return start() }
-  if @phase == :waiting { return resume() }
+  if @phase is :demonstration | :waiting { return start_day() }
   @holds.add(hold)
   @has_fresh_press = true
 }
@@ -152,17 +148,12 @@ task repeat_demonstration {
   run while @phase == :demonstration and @today.ending() is not none
 
   await sleep(lingering_time)
-  begin(Day(@garden))
+  @game = @game.started_over()
+  open_day(:demonstration)
 }
 
 fn tick() {
-  is_held = @has_fresh_press or not @holds.is_empty()
-  happened = if edit @this_season is some(played) {
-    played.tick(is_held)
-  } else {
-    news.tick(edit @garden_day, is_held)
-  }
-
+  happened = @game.tick(@has_fresh_press or not @holds.is_empty())
   for item in happened { @effects.add_burst(item) }
   sound.accompany(@today, happened)
   @todays_news.extend(happened)
@@ -172,7 +163,7 @@ fn tick() {
 
 fn finish() {
   @phase = :lingering
-  if @this_season is some(played) { return save_season(played) }
+  if @game is :in_season(played, _) { return save_season(played) }
   if @today.stars() == 0 { return }
   name = copy @garden.name
   latest = Best { score: @today.score(), stars: @today.stars() }
@@ -187,5 +178,5 @@ fn save_season(played: Season) {
 
 fn demonstrate() {
   is_held = coach.should_flare(@today)
-  for item in news.tick(edit @garden_day, is_held) { @effects.add_burst(item) }
+  for item in @game.tick(is_held) { @effects.add_burst(item) }
 }

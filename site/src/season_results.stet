@@ -25,7 +25,7 @@ pub view SeasonResults(season: Season) {
       <button
         class.primary={not can_try_again}
         autofocus={not can_try_again}
-        on.click={play.start()}
+        on.click={play.start_over()}
       >
         "Play again"
       </button>

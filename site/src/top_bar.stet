@@ -17,9 +17,10 @@ pub view TopBar() {
       for index in 0..gardens.size { <GardenButton index={index}/> }
       <button
         class="plain season"
-        aria-pressed={play.this_season is not none}
+        aria-pressed={play.season_number is not none}
         on.click={
-          if play.this_season is none { play.pause() } else { play.visit(play.garden_index) }
+          play.abandon_season()
+          play.pause()
           @shows_chooser = true
         }
       >
@@ -70,9 +71,9 @@ view GardenButton(index: Int) {
   <button
     class="plain"
     aria-label="{@name}, {@stars.with_noun("star", "stars")}"
-    aria-pressed={index == play.garden_index and play.this_season is none}
+    aria-pressed={play.garden_index == index}
     data-tip={@name}
-    on.click={play.visit(index)}
+    on.click={play.choose_garden(index)}
   >
     "{index + 1}"
     <span>
