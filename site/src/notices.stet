@@ -1,5 +1,6 @@
 // What's laid over the garden before a day, during a pause, and at the end.
 import icons { Icon }
+import ./bests
 import ./day { Day, Ending }
 import ./gardens { gardens }
 import ./play
@@ -75,7 +76,7 @@ view DayResults(day: Day, children: view()) {
   <section class="notice results">
     <h2>{headline(ending)}</h2>
     <p class="total"><b>{day.score().with_commas()}</b> " points"</p>
-    if play.bests.get(day.garden.name) is some(best) {
+    if bests.of_gardens.get(day.garden.name) is some(best) {
       <p class="muted">"Your best win here is {best.score}."</p>
     }
     <ul>

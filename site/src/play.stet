@@ -1,14 +1,11 @@
 // The state of the game that's on the page.
-import storage
+import ./bests
 import ./coach
 import ./day { ticks_per_second }
 import ./game { Game, demonstration_of }
 import ./gardener { SeasonNumber }
 import ./news { News }
 import ./paint/effects { Effects }
-import ./records { Best, Records }
-import ./season { Season }
-import ./season_records { SeasonRecords }
 import ./sound
 
 // A stalled frame slows the game down, so that it can't skip past an opening.
@@ -44,11 +41,6 @@ var owed_ticks = 0.0
 
 // A press that's over before the next tick still counts for that tick.
 var has_fresh_press = false
-
-live saved = storage.slot("records", Records {}, from_text: records.read)
-pub live bests = @saved.value.by_garden
-live saved_seasons = storage.slot("seasons", SeasonRecords {}, from_text: season_records.read)
-pub live season_bests = @saved_seasons.value
 
 pub fn choose_garden(index: Int) {
   @game = demonstration_of(index)
@@ -158,22 +150,10 @@ fn tick() {
   sound.accompany(@today, happened)
   @todays_news.extend(happened)
   @has_fresh_press = false
-  if @today.ending() is not none { finish() }
-}
-
-fn finish() {
-  @phase = :lingering
-  if @game is :in_season(played, _) { return save_season(played) }
-  if @today.stars() == 0 { return }
-  name = copy @garden.name
-  latest = Best { score: @today.score(), stars: @today.stars() }
-  @saved.change(it => it.add(name, latest))
-}
-
-fn save_season(played: Season) {
-  outcome = season_records.outcome_of(played) else return
-  number = played.number
-  @saved_seasons.change(it => it.add(number, outcome))
+  if @today.ending() is not none {
+    @phase = :lingering
+    bests.save(@game)
+  }
 }
 
 fn demonstrate() {

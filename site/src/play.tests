@@ -4,6 +4,7 @@ import ./helpers {
   standing,
 }
 import ./players { Player }
+import ./season { Season }
 
 with test_tabs
 

@@ -1,4 +1,5 @@
 // The end of a season, and the best result for its number.
+import ./bests
 import ./day_rows { DayRows }
 import ./gardener { SeasonNumber }
 import ./notices { OneStarNote, headline }
@@ -38,7 +39,7 @@ pub view SeasonResults(season: Season) {
 
 pub view SeasonBest(number: SeasonNumber) {
   <p class="best muted">
-    if play.season_bests.best_for(number) is some(best) {
+    if bests.of_seasons.best_for(number) is some(best) {
       "Your best for this number is {best.days_won.with_noun("day", "days")} and "
       "{best.points.with_commas()} points."
     } else {

@@ -1,5 +1,6 @@
 // The title, the choice of garden, and the small buttons.
 import icons { Icon }
+import ./bests
 import ./gardens { gardens }
 import ./help { Help }
 import ./play
@@ -66,7 +67,7 @@ pub view TopBar() {
 
 view GardenButton(index: Int) {
   live name = gardens[index].name
-  live stars = play.bests.get(@name)?.stars else 0
+  live stars = bests.of_gardens.get(@name)?.stars else 0
 
   <button
     class="plain"
