@@ -1,5 +1,7 @@
 // The one button, with the gauges beside it.
+import browser
 import ./day { full_energy }
+import ./input
 import ./play
 
 pub view Controls() {
@@ -17,12 +19,7 @@ pub view Controls() {
       disabled={not @is_ready}
       autofocus={@is_ready}
       on.click={play.start_day()}
-      on.pointerdown={press_pointer(event)}
-      on.pointermove={}
-      on.pointerup={play.release(:pointer(event.id))}
-      on.pointercancel={play.release(:pointer(event.id))}
-      on.touchstart.prevent={}
-      on.contextmenu.prevent={}
+      on.mount={input.hear_pointers(element)}
     >
       if play.phase == :waiting {
         "Start"
@@ -37,10 +34,4 @@ pub view Controls() {
       <progress max={play.today.garden.sunset()} value={play.today.beat}></progress>
     </label>
   </div>
-}
-
-// An element that calls this needs an `on.pointermove` too, to hear a release outside its edges.
-// It also prevents `touchstart`, since a touch that has acted as it went down mustn't go on to tap.
-pub fn press_pointer(event: PointerEvent) {
-  if event.button == 0 { play.press(:pointer(event.id)) }
 }

@@ -1,6 +1,7 @@
 // The main canvas.
 import browser
-import ./controls
+import ./clock
+import ./input
 import ./paint/stage
 import ./plane { height, width }
 import ./play
@@ -28,13 +29,10 @@ pub view GardenView() {
     height={height}
     role="img"
     aria-label="The garden"
-    on.pointerdown={controls.press_pointer(event)}
-    on.pointermove={}
-    on.pointerup={play.release(:pointer(event.id))}
-    on.pointercancel={play.release(:pointer(event.id))}
-    on.touchstart.prevent={}
-    on.contextmenu.prevent={}
-    on.mount={await animate(element)}
+    on.mount={
+      input.hear_pointers(element)
+      await animate(element)
+    }
   ></canvas>
 }
 
@@ -62,7 +60,7 @@ pub fn animate(canvas: HTMLCanvasElement) {
 
     stage.paint(pen, backdrop, play.today, play.effects)
     now = await Window.next_frame()
-    play.advance(now - (last_frame else now))
+    clock.advance(now - (last_frame else now))
     last_frame = now
   }
 }

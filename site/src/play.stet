@@ -1,24 +1,17 @@
-// The state of the game that's on the page.
+// The game that's on the page, and the steps that take it from one phase to the next.
 import ./bests
 import ./coach
-import ./day { ticks_per_second }
 import ./game { Game, demonstration_of }
 import ./gardener { SeasonNumber }
 import ./news { News }
 import ./paint/effects { Effects }
 import ./sound
 
-// A stalled frame slows the game down, so that it can't skip past an opening.
-const longest_frame_ms = 100.0
-
 // A day's last flash stays for this long, before the results or the next demonstration.
 const lingering_time = 1500ms
 
 // The coach plays the demonstration. A season has none, and each of its days waits at dawn.
 pub type Phase = demonstration | waiting | playing | paused | lingering | over
-
-// Whatever is holding the button down. He flares until all of them have let go.
-pub type Hold = key(Text) | pointer(Int)
 
 pub var game = demonstration_of(0)
 pub var phase = Phase.demonstration
@@ -36,11 +29,6 @@ pub live is_season_over = @phase == :over and @game is :in_season(season, _) and
 
 pub var effects = Effects()
 pub var todays_news: List<News> = []
-var holds = Set<Hold>()
-var owed_ticks = 0.0
-
-// A press that's over before the next tick still counts for that tick.
-var has_fresh_press = false
 
 pub fn choose_garden(index: Int) {
   @game = demonstration_of(index)
@@ -58,13 +46,12 @@ pub fn abandon_season() {
 
 // The player takes over from a demonstration, or lets a season's day leave its dawn.
 pub fn start_day() {
-  if @phase == :demonstration { start_over() } else if @phase == :waiting { run() }
+  if @phase == :demonstration { start_over() } else if @phase == :waiting { @phase = :playing }
 }
 
 pub fn start_over() {
   @game = @game.started_over()
-  open_day(:waiting)
-  if @game is :in_garden(_, _) { run() }
+  open_day(if @game is :in_season(_, _) { :waiting } else { :playing })
 }
 
 pub fn pass_night() {
@@ -92,41 +79,26 @@ pub fn pause() {
 }
 
 pub fn resume() {
-  if @phase == :paused { run() }
+  if @phase == :paused { @phase = :playing }
 }
 
-// A release may have gone unheard while the game was stopped, so this begins with nothing held.
-fn run() {
-  @holds = Set<Hold>()
-  @has_fresh_press = false
-  @phase = :playing
-}
+pub fn advance_effects(seconds: F64) { @effects.advance(seconds, @today.is_flaring) }
 
-pub fn press(hold: Hold) {
-  if @phase is :demonstration | :waiting { return start_day() }
-  @holds.add(hold)
-  @has_fresh_press = true
-}
-
-pub fn release(hold: Hold) { @holds.swap_remove(hold) }
-
-task pause_when_away {
-  loop {
-    await Window.wait_for(["blur", "visibilitychange"])
-    pause()
+pub fn tick(is_held: Bool) {
+  happened = @game.tick(is_held)
+  for item in happened { @effects.add_burst(item) }
+  sound.accompany(@today, happened)
+  @todays_news.extend(happened)
+  if @today.ending() is not none {
+    @phase = :lingering
+    bests.save(@game)
   }
 }
 
-// Plays the ticks that have come due in one frame.
-pub fn advance(frame_ms: F64) {
-  if @phase is :paused | :over { return }
-  elapsed_ms = min(frame_ms, longest_frame_ms)
-  @effects.advance(elapsed_ms / 1000.0, @today.is_flaring)
-  @owed_ticks += elapsed_ms * F64(ticks_per_second) / 1000.0
-  while @owed_ticks >= 1.0 {
-    @owed_ticks -= 1.0
-    if @phase == :playing { tick() } else if @phase == :demonstration { demonstrate() }
-  }
+// The coach's tick is only seen. It isn't heard, announced or saved.
+pub fn demonstrate() {
+  is_held = coach.should_flare(@today)
+  for item in @game.tick(is_held) { @effects.add_burst(item) }
 }
 
 task linger {
@@ -142,21 +114,4 @@ task repeat_demonstration {
   await sleep(lingering_time)
   @game = @game.started_over()
   open_day(:demonstration)
-}
-
-fn tick() {
-  happened = @game.tick(@has_fresh_press or not @holds.is_empty())
-  for item in happened { @effects.add_burst(item) }
-  sound.accompany(@today, happened)
-  @todays_news.extend(happened)
-  @has_fresh_press = false
-  if @today.ending() is not none {
-    @phase = :lingering
-    bests.save(@game)
-  }
-}
-
-fn demonstrate() {
-  is_held = coach.should_flare(@today)
-  for item in @game.tick(is_held) { @effects.add_burst(item) }
 }
