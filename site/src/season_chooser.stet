@@ -3,7 +3,7 @@ import locale
 import widgets/dialog { Dialog }
 import ./play
 import ./season
-import ./season_results { SeasonBest }
+import ./season_best { SeasonBest }
 
 pub view SeasonChooser(on.close) {
   var typed = todays_number()

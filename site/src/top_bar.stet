@@ -6,6 +6,7 @@ import ./help { Help }
 import ./play
 import ./season_chooser { SeasonChooser }
 import ./sound
+import ./stars { Stars }
 
 pub view TopBar() {
   var shows_help = false
@@ -77,10 +78,6 @@ view GardenButton(index: Int) {
     on.click={play.choose_garden(index)}
   >
     "{index + 1}"
-    <span>
-      for star in 0..3 {
-        <i class.earned={star < @stars}><Icon name={icons.star}/></i>
-      }
-    </span>
+    <Stars earned={@stars}/>
   </button>
 }
