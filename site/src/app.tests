@@ -1,13 +1,14 @@
-import test_tabs { BrowserTab, TestColor, css, open_tab, wait }
+import test_tabs { BrowserTab, TestColor, css, wait }
 import ./day { Day }
 import ./garden { Garden }
 import ./gardens { gardens }
 import ./helpers {
-  card, choose_season, play_day, color_in_garden, color_in_portrait, flare, gold, green, marks,
-  open_phone, orange, rest_and_flare, score, start,
+  beat, card, choose_season, color_in_garden, color_in_portrait, finish_day, flare, gold, green,
+  marks, offer, open_page, open_phone, orange, outcome, pick_garden, play_day, play_days,
+  play_ticks, rest_and_flare, rows, score, start,
 }
 import ./news
-import ./players { Player }
+import ./players { Player, idler }
 import ./season { Season }
 
 with test_tabs
@@ -62,16 +63,14 @@ test "once she's won, her heart leaves the fan, her badge lights up and her port
 
   // This is the instant of the test above.
   wait(500ms)
-  expect tab.attribute(css(".daylight progress"), "value") == "7776"
+  expect beat(tab) == 7776
   expect color_in_garden(tab, 129, 252) != orange
   expect color_in_garden(tab, 72, 178) == TestColor { r: 255, g: 255, b: 255, a: 255 }
 }
 
 test "a phone that's held sideways shows the top of the garden when the day starts" {
-  tab = open_tab("/")
-  tab.resize(844, 390)
-  tab.set_frame_rate(10)
-  tab.click("West Wind, 0 stars")
+  tab = open_page(size: (844, 390))
+  pick_garden(tab, "West Wind")
   tab.click("Start")
   wait(100ms)
   expect tab.bounding_box(css("#garden")).y >= 0.0
@@ -101,10 +100,9 @@ test "in any window, the whole garden and its controls are in view whenever it's
     (1280, 560),
   )
 
-  tab = open_tab("/")
-  tab.resize(width, height)
+  tab = open_page(size: (width, height))
   tab.set_frame_rate(4)
-  tab.click("West Wind, 0 stars")
+  pick_garden(tab, "West Wind")
   wait(250ms)
   expect_in_window(tab, "#garden, .welcome button", width, height)
   for button in ["Start", "Resume", "Start over"] {
@@ -159,7 +157,7 @@ test "every win and alarm of a day is announced once, in order, and a new day st
   }
 
   expect expected.size == count
-  tab.click("{gardens[index].name}, 0 stars")
+  pick_garden(tab, gardens[index].name)
   tab.click("Start")
   expect tab.texts(css("#news")).join("") == ""
 }
@@ -206,7 +204,8 @@ fn expect_whole_game_in_window(tab: BrowserTab, width: Int, height: Int) {
 test "a phone shows all six portraits of The Long Day, with their marks, and again after a pause" {
   set_time_limit(5m)
   (width, height) = each(phone_windows)
-  tab = open_phone("The Long Day", width, height)
+  tab = open_phone(width, height)
+  pick_garden(tab, "The Long Day")
   tab.click("Start")
   expect tab.count(css(".portrait")) == 6
   expect_whole_game_in_window(tab, width, height)
@@ -230,9 +229,9 @@ test "on any phone, the whole game is in view whenever a day starts or resumes, 
   (width, height) = each(phone_windows[..] + [(390, 664), (412, 780), (740, 360), (932, 430)])
 
   // A touch screen gets larger buttons.
-  tab = open_phone("First Light", width, height, has_touch: each(true, false))
+  tab = open_page(size: (width, height), has_touch: each(true, false))
   for garden in gardens {
-    tab.click("{garden.name}, 0 stars")
+    pick_garden(tab, garden.name)
     for button in ["Start", "Resume", "Start over"] {
       tab.scroll_by(css(".score"), 0.0, 2000.0)
       tab.click(button)
@@ -246,7 +245,8 @@ test "on any phone, the whole game is in view whenever a day starts or resumes, 
 test "the longest name fits a phone's portrait, with five marks and then with her points" {
   set_time_limit(5m)
   (width, height) = each((360, 640), (667, 375))
-  tab = open_phone("The Neighbor", width, height)
+  tab = open_phone(width, height)
+  pick_garden(tab, "The Neighbor")
   tab.click("Start")
   for (gap, length) in [(5900ms, 200ms), (100ms, 100ms), (8400ms, 100ms), (17100ms, 100ms)] {
     wait(gap)
@@ -281,14 +281,9 @@ fn expect_portraits_to_be_whole(tab: BrowserTab, garden: Garden) {
 }
 
 fn open_day_7_on_phone() -> (BrowserTab, Season) {
-  tab = open_phone("First Light", 360, 640)
-  choose_season(tab, "7")
-  var model = Season(7)
-  for _ in 1..=6 {
-    play_day(tab, edit model, Player {})
-    tab.click("Next day")
-  }
-
+  tab = open_phone(360, 640)
+  model = play_days(tab, List.filled(6, Player {}))
+  tab.click("Next day")
   (tab, model)
 }
 
@@ -297,25 +292,24 @@ test "a phone shows the whole of a season's last day, and then all seven rows an
   set_time_limit(15m)
   var (tab, model) = open_day_7_on_phone()
   expect_day_7_to_fit(tab, model)
-  helpers.finish_day(tab, edit model, Player {})
-  expect tab.texts(css(".outcome"))
-    == ["Season 7: 7 days won, {model.total().with_commas()} points"]
+  finish_day(tab, edit model, Player {})
+  expect outcome(tab) == "Season 7: 7 days won, {model.total().with_commas()} points"
   expect_results_to_fit(tab, model, ["Play again"])
 }
 
 test "a phone shows both buttons after a lost day 7, and then the whole of its second try" {
   set_time_limit(15m)
   var (tab, model) = open_day_7_on_phone()
-  play_day(tab, edit model, Player { wins: 0 })
-  expect_results_to_fit(tab, model, ["Play again", "Try this day again"])
-  tab.tap("Try this day again")
+  play_day(tab, edit model, idler)
+  expect_results_to_fit(tab, model, ["Play again", offer])
+  tab.tap(offer)
   model.try_again()
   expect tab.is_visible("Second try")
   expect_day_7_to_fit(tab, model)
   expect tab.is_visible("Second try")
-  helpers.finish_day(tab, edit model, Player {})
-  expect tab.texts(css(".outcome")) == ["Season 7: 7 days won, 4,573 points"]
-  expect helpers.rows(tab).last() == "Day 7 800 Won second try, 1"
+  finish_day(tab, edit model, Player {})
+  expect outcome(tab) == "Season 7: 7 days won, 4,573 points"
+  expect rows(tab).last() == "Day 7 800 Won second try, 1"
   expect tab.is_visible("A second try earns just one star.")
   expect_results_to_fit(tab, model, ["Play again"])
 }
@@ -324,13 +318,13 @@ test "a phone has room for the alarms of both tries, and for the longest row" {
   set_time_limit(10m)
   var (tab, model) = open_day_7_on_phone()
   play_day(tab, edit model, Player { wins: 0, alarms: 3 })
-  tab.tap("Try this day again")
+  tab.tap(offer)
   model.try_again()
   tab.click("Start")
 
   // The last press would chase him off.
   presses = (Player { wins: 0, alarms: 3 }).presses(model.today)
-  helpers.play_ticks(tab, edit model, presses[..presses.size - 1])
+  play_ticks(tab, edit model, presses[..presses.size - 1])
   tab.click("Pause")
   expect tab.count(css("#portrait-Rufus .alarm")) == 5
   for (width, height) in phone_windows {
@@ -341,10 +335,10 @@ test "a phone has room for the alarms of both tries, and for the longest row" {
   }
 
   tab.click("Resume")
-  helpers.play_ticks(tab, edit model, [true])
+  play_ticks(tab, edit model, [true])
   wait(1600ms)
   expect tab.count(css("#portrait-Rufus .alarm")) == 6
-  expect helpers.rows(tab).last() == "Day 7 -600 Chased off second try, 0"
+  expect rows(tab).last() == "Day 7 -600 Chased off second try, 0"
   expect_results_to_fit(tab, model, ["Play again"])
 }
 
@@ -381,7 +375,7 @@ fn expect_results_to_fit(tab: BrowserTab, model: Season, buttons: [Str]) {
 
 fn expect_portraits_of(tab: BrowserTab, day: Day) {
   expect tab.texts(css(".portrait h3")) == day.garden.watchers.map(watcher => watcher.name)
-  expect helpers.score(tab) == "{day.score()}"
+  expect score(tab) == "{day.score()}"
 }
 
 fn expect_rows_to_be_reached_by_touch(tab: BrowserTab, season: Season, width: Int, height: Int) {
@@ -437,7 +431,7 @@ fn expect_pause_and_rivals_in_window(tab: BrowserTab) {
 
 test "under a browser's bars, Pause and both rivals' alarms are in view on a season's later days" {
   set_time_limit(15m)
-  tab = open_phone("First Light", 375, 553)
+  tab = open_phone(375, 553)
   choose_season(tab, "7")
   var model = Season(7)
   for day in 1..=7 {
@@ -451,7 +445,7 @@ test "under a browser's bars, Pause and both rivals' alarms are in view on a sea
     }
 
     if day == 7 { return }
-    helpers.finish_day(tab, edit model, Player {})
+    finish_day(tab, edit model, Player {})
 
     // The player scrolls just far enough.
     next = tab.bounding_box("Next day")
@@ -465,7 +459,7 @@ const short_windows = [(375, 553), (360, 560), (320, 568), (667, 331)]
 test "on any phone, however it's scrolled, Pause is in view whenever a day starts or resumes" {
   set_time_limit(10m)
   (width, height) = each(short_windows[..] + [(320, 640), (375, 600), (430, 630), (568, 320)])
-  tab = open_phone("First Light", width, height, has_touch: each(true, false))
+  tab = open_page(size: (width, height), has_touch: each(true, false))
   for pixels in [-2000.0, 2000.0] {
     // These have three portraits, six and four.
     for choice in ["First Light, 0 stars", "West Wind, 0 stars", "Season"] {

@@ -1,15 +1,11 @@
 import test_tabs { BrowserTab, css, role, wait }
-import ./helpers { card, choose_season, energy, flare, open_phone, start, wait_ticks }
+import ./helpers { beat, card, choose_season, energy, flare, open_phone, start, wait_ticks }
 
 with test_tabs
 
 fn is_flaring(tab: BrowserTab) -> Bool {
   wait(200ms)
   tab.count(css("#flare.flaring")) == 1
-}
-
-fn beat(tab: BrowserTab) -> Int {
-  tab.attribute(css(".daylight progress"), "value")?.to_int() else panic("there's no gauge")
 }
 
 test "a full tank is three seconds of flaring" {
@@ -70,7 +66,7 @@ test "Space and the mouse, held in turn with no gap between them, make one flash
 
 test "the finger that starts a season's day doesn't flare, however long it stays" {
   set_time_limit(2m)
-  tab = open_phone("First Light", 360, 640)
+  tab = open_phone(360, 640)
   choose_season(tab, "7")
 
   // The label passes its presses to the garden.
@@ -93,7 +89,7 @@ test "the finger that starts a season's day doesn't flare, however long it stays
 test "an interrupted touch on the button lets go, and a right click doesn't flare" {
   tab = start()
   tab.right_click(css("#garden"))
-  expect not is_flaring(tab) and tab.attribute(css(".energy progress"), "value") == "720"
+  expect not is_flaring(tab) and energy(tab) == 720
   tab.finger_down(css("#flare"), 100.0, 20.0)
   expect is_flaring(tab)
   tab.cancel_touch()
@@ -114,7 +110,7 @@ test "the day keeps its pace on a fast screen, and slows down on one that stalls
 test "a tap between two frames still flashes" {
   tab = start()
   tab.press_in(css("#flare"), "enter")
-  expect not is_flaring(tab) and tab.attribute(css(".energy progress"), "value") == "719"
+  expect not is_flaring(tab) and energy(tab) == 719
 }
 
 test "a pause stops the day, and a key that was held doesn't stick" {
@@ -124,7 +120,7 @@ test "a pause stops the day, and a key that was held doesn't stick" {
   tab.hide()
   tab.show()
   wait(1s)
-  expect tab.is_visible("Paused") and tab.attribute(css(".daylight progress"), "value") == "48"
+  expect tab.is_visible("Paused") and beat(tab) == 48
   tab.click("Resume")
   expect not is_flaring(tab)
 }
@@ -137,7 +133,7 @@ test "losing the focus pauses the day, though the page is still in view" {
   // This is the first control, so the focus leaves the window.
   tab.press_in("First Light, 0 stars", "shift+tab")
   wait(1s)
-  expect tab.is_visible("Paused") and tab.attribute(css(".daylight progress"), "value") == "48"
+  expect tab.is_visible("Paused") and beat(tab) == 48
   tab.click("Resume")
   expect not is_flaring(tab)
 }

@@ -1,12 +1,11 @@
-// A tenth of a second is 24 ticks. That's 96 beats with folded feathers, and 24 while he flares.
 // The beats at which each hue crosses each perch were worked out apart from this program.
 import test_tabs { BrowserTab, css, role, wait }
 import ./day { Day }
 import ./gardens { gardens }
 import ./helpers {
-  black, blue, card, color_in_garden, color_in_portrait, flare, gold, green, is_leafy, orange, red,
-  choose_season, marks, open_page, play_day, play_ticks, score, start, throat_seen_by, violet,
-  worth,
+  black, blue, card, choose_season, color_in_garden, color_in_portrait, flare, gold, green,
+  is_leafy, marks, open_page, orange, play_days, play_ticks, red, score, start, throat_seen_by,
+  violet, worth,
 }
 import ./players { Player }
 import ./season { Season }
@@ -71,9 +70,7 @@ test "a dot is dark for a dive that's one tick short" {
   tab = open_page()
   choose_season(tab, "5")
   expect tab.name_of(css("#portrait-Lilac .forecast")) == "Good dives: 1, 2"
-  choose_season(tab, "7")
-  var model = Season(7)
-  play_day(tab, edit model, Player {})
+  _ = play_days(tab, [Player {}])
   tab.click("Next day")
   expect tab.name_of(css("#portrait-Sage .forecast")) == "Good dives: 2, 3"
 }
@@ -214,7 +211,7 @@ test "her worth falls during a flash, each wrong hue leaves one mark, and a new 
   flare(tab, 100ms)
   expect worth(tab, "Poppy") == "Worth 153" and marks(tab, "Poppy") == ["red"]
 
-  // The ticket's rest of 1,668 ticks is half a frame over a whole number of them.
+  // This rest is 1,668 ticks, which is half a frame over a whole number of them.
   wait(6900ms)
   tab.set_frame_rate(20)
   wait(50ms)

@@ -1,8 +1,10 @@
 // What the player sees on the canvas has to be what the rules go by.
-import test_tabs { BrowserTab, TestColor, css, open_tab, wait }
+import test_tabs { BrowserTab, TestColor, css, wait }
 import ./angles { degree, to_radians }
 import ./gardens { gardens }
-import ./helpers { blue, color_in_garden, flare, gold, green, is_leafy, orange, red, start, violet }
+import ./helpers {
+  beat, blue, color_in_garden, flare, gold, green, is_leafy, open_page, orange, red, start, violet,
+}
 import ./optics { Hue }
 import ./plane { Vector }
 import ./scene { Scene }
@@ -11,12 +13,12 @@ import ./spectrum
 with test_tabs
 
 // Pauses West Wind, and returns the scene that should then be on the canvas.
-fn freeze(tab: BrowserTab, beat: Int) -> Scene {
+fn freeze(tab: BrowserTab, instant: Int) -> Scene {
   tab.press("escape")
   wait(100ms)
-  expect tab.attribute(css(".daylight progress"), "value") == "{beat}"
+  expect beat(tab) == instant
   garden = gardens.first_where(garden => garden.name == "West Wind") else panic("it's gone")
-  garden.scene_at(beat)
+  garden.scene_at(instant)
 }
 
 fn color_at(tab: BrowserTab, point: Vector) -> TestColor {
@@ -34,10 +36,10 @@ fn hue_of(color: TestColor) -> Hue? {
 
 test "swaying leaves are drawn just where they block the view" {
   set_time_limit(2m)
-  (time, beat, centers) = each((2900ms, 2784, [204, 794]), (8600ms, 8256, [136, 706]))
+  (time, instant, centers) = each((2900ms, 2784, [204, 794]), (8600ms, 8256, [136, 706]))
   tab = start(garden: "West Wind")
   wait(time)
-  scene = freeze(tab, beat)
+  scene = freeze(tab, instant)
   expect scene.clumps.map(clump => clump.center.x) == centers
   for clump in scene.clumps {
     for angle in [0, 60, 120, 180, 300] {
@@ -52,7 +54,7 @@ test "the fan is painted in the hue that a watcher there would see, and stops at
   set_time_limit(2m)
 
   // A clump shades the orange and red of the first fan.
-  (time, beat, hues) = each(
+  (time, instant, hues) = each(
     (500ms, 576, "green gold"),
     (5600ms, 5472, "green blue violet"),
     (6400ms, 6240, "red orange gold green"),
@@ -62,7 +64,7 @@ test "the fan is painted in the hue that a watcher there would see, and stops at
   wait(time)
   tab.key_down("space")
   wait(400ms)
-  scene = freeze(tab, beat)
+  scene = freeze(tab, instant)
   var painted = List<Text>()
   for offset in -24..=24 {
     angle = scene.lighting().reflection() + offset * degree
@@ -113,10 +115,10 @@ test "his throat and the fan blaze only while he flares" {
 
 test "an admirer's heart leaves the fan while leaves hide her" {
   // Sage is hidden from beat 605.
-  (time, beat, has_heart) = each((600ms, 576, true), (700ms, 672, false))
+  (time, instant, has_heart) = each((600ms, 576, true), (700ms, 672, false))
   tab = start(garden: "West Wind")
   wait(time)
-  scene = freeze(tab, beat)
+  scene = freeze(tab, instant)
   band = spectrum.bands(scene.lighting()).first_where(band => band.hue == :green)
     else panic("there's no green")
   distance = (Vector(130.0, 470.0) - scene.bird.position).length()
@@ -128,8 +130,7 @@ test "the garden has a pixel for each of the screen's, up to 2,000 across" {
   set_time_limit(2m)
   (across, down, ratio) =
     each((1920, 1080, 1.0), (2560, 1400, 1.0), (1440, 800, 1.25), (390, 664, 3.0))
-  tab = open_tab("/")
-  tab.set_frame_rate(10)
+  tab = open_page(size: (1280, 800))
   tab.resize(across, down, pixel_ratio: ratio)
   wait(200ms)
   needed = min(2000.0, tab.bounding_box(css("#garden")).width * ratio)

@@ -1,4 +1,4 @@
-// These go by the ticket's words, and by playing. They share nothing with fairness.stet.
+// These go by README.md's words, and by playing. They share nothing with fairness.stet.
 import codec
 import sha256
 import ./coach

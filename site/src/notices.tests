@@ -1,13 +1,14 @@
-import test_tabs { BrowserTab, becomes_true, css, open_tab, wait }
+import test_tabs { BrowserTab, becomes_true, css, wait }
 import ./gardens { gardens }
-import ./helpers { choose_season, flare, rest_and_flare, score, start }
+import ./helpers {
+  choose_season, energy, flare, open_page, pick_garden, rest_and_flare, score, start,
+}
 
 with test_tabs
 
 test "the demonstration plays by itself, and Space starts a fresh day" {
-  tab = open_tab("/")
-  tab.set_frame_rate(10)
-  wait(1s)
+  tab = open_page(size: (1280, 800))
+  wait(800ms)
   expect tab.is_visible("Demonstration") and score(tab) == "200"
   tab.press("space")
   wait(200ms)
@@ -64,10 +65,8 @@ test "a clumsy win earns two stars, and keeps what another tab has saved meanwhi
 
 test "the demonstration starts over once it has won, and earns the player nothing" {
   set_time_limit(5m)
-  tab = open_tab("/")
-  tab.resize(500, 1000)
-  tab.set_frame_rate(10)
-  tab.click("The Neighbor, 0 stars")
+  tab = open_page()
+  pick_garden(tab, "The Neighbor")
   expect becomes_true(30s, () => score(tab) == "400")
   expect becomes_true(30s, () => score(tab) == "0")
   expect tab.is_visible("Demonstration") and tab.stored(:local, "records") is none
@@ -111,7 +110,7 @@ test "the last garden leads nowhere, and neither that nor its best win carries i
 }
 
 test "a press on the garden starts the day, as does Space when no button has the focus" {
-  tab = open_tab("/")
+  tab = open_page(size: (1280, 800))
   if each(true, false) {
     tab.click(css("#garden"))
   } else {
@@ -120,8 +119,7 @@ test "a press on the garden starts the day, as does Space when no button has the
   }
 
   wait(100ms)
-  expect tab.is_enabled("Hold to flare")
-    and tab.attribute(css(".energy progress"), "value") == "720"
+  expect tab.is_enabled("Hold to flare") and energy(tab) == 720
 }
 
 // Rufus sees three flashes, and the third ends the day as it begins.
@@ -181,9 +179,7 @@ test "whenever a key goes down before the results, it does nothing but flare" {
 
 test "the demonstration shows its last win in the score" {
   set_time_limit(3m)
-  tab = open_tab("/")
-  tab.resize(500, 1000)
-  tab.set_frame_rate(10)
+  tab = open_page()
   expect becomes_true(30s, () => score(tab) == "400")
   expect becomes_true(30s, () => score(tab) != "400")
   expect score(tab) == "600"
@@ -193,10 +189,8 @@ test "every demonstration keeps all its wins on the portraits until the last bur
   set_time_limit(5m)
   garden = gardens[each(0..gardens.size)]
   admirers = garden.watchers.count(watcher => watcher.role != :rival)
-  tab = open_tab("/")
-  tab.resize(500, 1000)
-  tab.set_frame_rate(10)
-  tab.click("{garden.name}, 0 stars")
+  tab = open_page()
+  pick_garden(tab, garden.name)
   expect becomes_true(60s, () => tab.count(css(".portrait.won")) == admirers)
   wait(1300ms)
   expect tab.count(css(".portrait.won")) == admirers and score(tab) == "{200 * admirers}"

@@ -1,7 +1,7 @@
 import test_tabs { css, wait }
 import ./helpers {
-  choose_season, color_in_garden, energy, flare, open_page, play_day, rest_and_flare, score,
-  standing,
+  beat, choose_season, color_in_garden, energy, flare, open_page, pick_garden, play_day,
+  rest_and_flare, score, standing,
 }
 import ./players { Player }
 import ./season { Season }
@@ -16,7 +16,7 @@ test "a season's day waits at dawn with its portraits and his energy, until it's
   expect tab.texts(css(".portrait h3")) == ["Fern", "Lilac", "Tansy", "Spike"]
   expect tab.texts(css(".gauge")) == ["Energy 100%", "Dive 1 of 4"]
   expect tab.texts(css("nav [aria-pressed=true]")) == ["Season"]
-  expect tab.attribute(css(".daylight progress"), "value") == "0"
+  expect beat(tab) == 0
   expect not tab.is_visible("Demonstration")
   match each("button", "space", "enter", "garden", "space, unfocused") {
     "button" => tab.click("Start")
@@ -29,7 +29,7 @@ test "a season's day waits at dawn with its portraits and his energy, until it's
   }
 
   wait(200ms)
-  expect tab.attribute(css(".daylight progress"), "value") == "192" and energy(tab) == 720
+  expect beat(tab) == 192 and energy(tab) == 720
   flare(tab, 100ms)
   expect energy(tab) == 696
 }
@@ -67,7 +67,7 @@ test "choosing a garden, pressing Season or reloading abandons the season" {
   tab.click("Start")
   flare(tab, 300ms)
   match each("garden", "season", "reload") {
-    "garden" => tab.click("First Light, 0 stars")
+    "garden" => pick_garden(tab, "First Light")
     "season" => {
       tab.click("Season")
       tab.click("Cancel")
@@ -82,7 +82,7 @@ test "choosing a garden, pressing Season or reloading abandons the season" {
 test "pressing Season in a season goes back to the garden that was chosen before it" {
   set_time_limit(2m)
   tab = open_page()
-  tab.click("West Wind, 0 stars")
+  pick_garden(tab, "West Wind")
   choose_season(tab, "7")
   tab.click("Start")
   rest_and_flare(tab, [80, 72])

@@ -17,6 +17,9 @@ pub data Player {
   is_discreet: Bool = false,
 }
 
+// He never flares.
+pub const idler = Player { wins: 0 }
+
 // Whether he holds the button at each tick, from dawn until the day ends.
 pub fn Player.presses(self, dawn: Day) -> List<Bool> {
   var day = copy dawn, pressed = List<Bool>(), wasted = 0

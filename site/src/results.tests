@@ -1,6 +1,7 @@
 import test_tabs { BrowserTab, css }
 import ./helpers {
-  best, best_offered, choose_season, energy, marks, open_page, play_day, points, rows, standing,
+  best, best_offered, card, choose_season, energy, flare, marks, open_page, outcome, play_day,
+  play_days, points, rows, standing, throat_seen_by,
 }
 import ./players { Player }
 
@@ -9,11 +10,9 @@ with test_tabs
 test "being worn out on day 1 ends the season, and playing again begins it afresh" {
   set_time_limit(3m)
   tab = open_page()
-  choose_season(tab, "7")
-  var model = Season(7)
-  play_day(tab, edit model, Player { waste: 720, wins: 0 })
+  _ = play_days(tab, [Player { waste: 720, wins: 0 }])
   expect tab.is_visible("He's worn out") and energy(tab) == 0
-  expect tab.texts(css(".outcome")) == ["Season 7: 0 days won, 0 points"]
+  expect outcome(tab) == "Season 7: 0 days won, 0 points"
   expect rows(tab) == ["Day 1 0 Worn out, 0"]
   tab.click("Play again")
   expect energy(tab) == 720 and standing(tab) == "Day 1 of 7, Total 0, Score 0"
@@ -34,7 +33,7 @@ test "a season ends with a row for each day, which shows that day's portraits as
   play_day(tab, edit model, Player { wins: 1, alarms: 1 })
   kept.push(portraits(tab))
   expect tab.is_visible("The day is over")
-  expect tab.texts(css(".outcome")) == ["Season 7: 2 days won, 1,145 points"]
+  expect outcome(tab) == "Season 7: 2 days won, 1,145 points"
   expect rows(tab) == ["Day 1 565 Won, 3", "Day 2 480 Won, 1", "Day 3 100 Sunset, 0"]
   expect points(tab) == "+200 0 0 -100 0" and standing(tab) == "Day 3 of 7, Total 1,145, Score 100"
 
@@ -58,54 +57,45 @@ test "a season ends with a row for each day, which shows that day's portraits as
 // All that each portrait says, with its marks, its dots and the color in its picture.
 fn portraits(tab: BrowserTab) -> List<Text> {
   tab.texts(css(".portrait h3")).map(name => {
-    throat = helpers.throat_seen_by(tab, name)
+    throat = throat_seen_by(tab, name)
     dots = tab.count(css("#portrait-{name} .good"))
-    "{helpers.card(tab, name)} {marks(tab, name).join(" ")} {dots} {throat.r} {throat.g} {throat.b}"
+    "{card(tab, name)} {marks(tab, name).join(" ")} {dots} {throat.r} {throat.g} {throat.b}"
   })
 }
 
 const garden_records = `{"by_garden":{"West Wind":{"score":700,"stars":3}}}`
 
-fn play_days(tab: BrowserTab, players: [Player]) {
-  choose_season(tab, "7")
-  var model = Season(7)
-  for player in players {
-    play_day(tab, edit model, player)
-    if not model.is_over() { tab.click("Next day") }
-  }
-}
-
 // The record under 9 makes no sense.
 const saved_seasons = `{"by_number":{"7":{"days_won":2,"points":1145},"8":{"days_won":1,"points":500},"9":{"days_won":9,"points":1}}}`
 
-// Another tab saves the seasons, and this one doesn't hear of it before its own season ends.
-fn open_with_records() -> BrowserTab {
-  tab = open_page()
+// This tab doesn't hear of the seasons before its own season ends.
+fn save_in_another_tab(tab: BrowserTab) {
   tab.store(:local, "records", garden_records)
   tab.store(:local, "seasons", saved_seasons, is_heard: false)
-  tab
 }
 
 test "as many days with fewer points don't replace a number's best" {
   set_time_limit(10m)
-  tab = open_with_records()
-  play_days(tab, [Player { alarms: 1 }, Player {}, Player { waste: 720, wins: 0 }])
-  expect tab.texts(css(".outcome")) == ["Season 7: 2 days won, 1,100 points"]
+  tab = open_page()
+  save_in_another_tab(tab)
+  _ = play_days(tab, [Player { alarms: 1 }, Player {}, Player { waste: 720, wins: 0 }])
+  expect outcome(tab) == "Season 7: 2 days won, 1,100 points"
   expect best(tab) == "Your best for this number is 2 days and 1,145 points."
   expect tab.stored(:local, "seasons") == saved_seasons
 }
 
 test "more days with fewer points do, and every other sound record is kept" {
   set_time_limit(10m)
-  tab = open_with_records()
-  play_days(tab, [
+  tab = open_page()
+  save_in_another_tab(tab)
+  _ = play_days(tab, [
     Player { alarms: 1, wrong_ticks: 84 },
     Player { alarms: 2, wrong_ticks: 100 },
     Player { alarms: 2 },
     Player { alarms: 3, wins: 0 },
   ])
 
-  expect tab.texts(css(".outcome")) == ["Season 7: 3 days won, 900 points"]
+  expect outcome(tab) == "Season 7: 3 days won, 900 points"
   expect rows(tab).last() == "Day 4 -300 Chased off, 0"
   expect best(tab) == "Your best for this number is 3 days and 900 points."
   tab.reload()
@@ -120,7 +110,8 @@ test "a season that's abandoned after four won days saves nothing" {
   tab = open_page()
   seasons = `{"by_number":{"9":{"days_won":9,"points":1},"7":{"days_won":3,"points":900}}}`
   tab.store(:local, "seasons", seasons)
-  play_days(tab, [Player {}, Player {}, Player {}, Player {}])
+  _ = play_days(tab, [Player {}, Player {}, Player {}, Player {}])
+  tab.click("Next day")
   expect tab.texts(css(".gallery h2")) == ["Day 5 of 7"]
   expect best_offered(tab, "7") == "Your best for this number is 3 days and 900 points."
   expect best_offered(tab, "9") == "You have no best for this number yet."
@@ -134,7 +125,7 @@ test "a season is saved as it ends, even if it's left before its results appear"
   tab.click("Start")
 
   // Tansy sees gold at dawn, so he wins her before he's worn out.
-  helpers.flare(tab, 3100ms)
+  flare(tab, 3100ms)
   expect tab.is_visible("Out of energy") and tab.count(css(".season-results")) == 0
   expect best_offered(tab, "7") == "Your best for this number is 0 days and 200 points."
 }

@@ -1,6 +1,6 @@
 import ./coach
 import ./day { Ending }
-import ./players { Player }
+import ./players { Player, idler }
 
 test read_number {
   "1"                        => 1
@@ -91,8 +91,6 @@ test "a night doesn't cut a day short" {
   season.pass_night()
   expect season.day_number() == 1 and season.today.energy == 719
 }
-
-const idler = Player { wins: 0 }
 
 test "a second try is offered however the day was lost, and begins with a night's energy" {
   (player, ending, energy, score) = each(

@@ -1,30 +1,15 @@
 // The second try, as it's played on the page. Every test plays season 7 to the tick.
 import test_tabs { BrowserTab, css, wait }
 import ./helpers {
-  best_offered, card, choose_season, energy, finish_day, marks, open_page, play_day, play_ticks,
-  points, rows, standing, worth,
+  beat, best_offered, card, choose_season, energy, finish_day, marks, offer, open_page, outcome,
+  play_day, play_days, play_ticks, points, rows, standing, worth,
 }
-import ./players { Player }
+import ./players { Player, idler }
 import ./season { Season }
 
 with test_tabs
 
-const idler = Player { wins: 0 }
-const offer = "Try this day again"
 const why = "A second try earns just one star."
-
-// Plays a day for each player, and stops at the last one's results.
-fn play_days(players: [Player]) -> (BrowserTab, Season) {
-  tab = open_page()
-  choose_season(tab, "7")
-  var model = Season(7)
-  for i, player in players {
-    if i > 0 { tab.click("Next day") }
-    play_day(tab, edit model, player)
-  }
-
-  (tab, model)
-}
 
 fn try_again(tab: BrowserTab, edit model: Season) {
   expect tab.is_focused(offer)
@@ -35,21 +20,17 @@ fn try_again(tab: BrowserTab, edit model: Season) {
 
 fn buttons(tab: BrowserTab) -> List<Text> { tab.texts(css(".notice > footer button")) }
 
-fn outcome(tab: BrowserTab) -> Text { tab.texts(css(".outcome")).join("") }
-
 test "a lost day's second try waits at dawn in the same garden, and a win leads on" {
   set_time_limit(5m)
   tab = open_page()
-  choose_season(tab, "7")
-  var model = Season(7)
-  play_day(tab, edit model, idler)
+  var model = play_days(tab, [idler])
   expect outcome(tab) == "Season 7: 0 days won, 0 points" and rows(tab) == ["Day 1 0 Sunset, 0"]
   expect buttons(tab) == ["Play again", offer] and not tab.is_visible("Second try")
   try_again(tab, edit model)
   wait(1s)
   expect tab.texts(css(".portrait h3")) == ["Fern", "Lilac", "Tansy", "Spike"]
   expect tab.texts(css(".gauge")) == ["Energy 100%", "Dive 1 of 4"] and energy(tab) == 720
-  expect tab.attribute(css(".daylight progress"), "value") == "0"
+  expect beat(tab) == 0
 
   tab.click("Start")
   expect tab.is_visible("Second try")
@@ -66,7 +47,8 @@ test "a lost day's second try waits at dawn in the same garden, and a win leads 
 
 test "a day that's won on its second try has one row and one star, and a later loss is for good" {
   set_time_limit(10m)
-  var (tab, model) = play_days([Player { wrong_ticks: 70 }])
+  tab = open_page()
+  var model = play_days(tab, [Player { wrong_ticks: 70 }])
   expect buttons(tab) == ["Next day"] and not tab.is_visible(why)
   tab.click("Next day")
   play_day(tab, edit model, Player { wins: 0, waste: 720 })
@@ -88,7 +70,8 @@ test "a day that's won on its second try has one row and one star, and a later l
 
 test "an unfinished courtship starts afresh" {
   set_time_limit(5m)
-  var (tab, model) = play_days([Player { wins: 0, charm: 36, wrong_ticks: 40, waste: 544 }])
+  tab = open_page()
+  var model = play_days(tab, [Player { wins: 0, charm: 36, wrong_ticks: 40, waste: 544 }])
   expect tab.is_visible("The day is over") and energy(tab) == 100
   expect courtship(tab, "Fern") == "Loves green 50%, Worth 180, violet"
   try_again(tab, edit model)
@@ -110,7 +93,8 @@ fn courtship(tab: BrowserTab, name: Str) -> Text {
 
 test "his wins and alarms stay on their portraits, and it takes three new alarms to chase him off" {
   set_time_limit(5m)
-  var (tab, model) = play_days([Player { wins: 1, alarms: 3 }])
+  tab = open_page()
+  var model = play_days(tab, [Player { wins: 1, alarms: 3 }])
   expect tab.is_visible("Chased out of the garden") and points(tab) == "0 0 +200 -300"
   tansy = card(tab, "Tansy")
   try_again(tab, edit model)
@@ -123,7 +107,8 @@ test "his wins and alarms stay on their portraits, and it takes three new alarms
 
 test "losing the second try ends the season for good, and leaves a better first result saved" {
   set_time_limit(5m)
-  var (tab, model) = play_days([idler])
+  tab = open_page()
+  var model = play_days(tab, [idler])
   try_again(tab, edit model)
   play_day(tab, edit model, Player { wins: 0, alarms: 3 })
   expect tab.is_visible("Chased out of the garden") and tab.count(css(".alarm")) == 3
@@ -137,8 +122,9 @@ test "losing the second try ends the season for good, and leaves a better first 
 test "it's for the lost day whichever row is chosen, and is saved only if the season ends again" {
   set_time_limit(10m)
   (is_finished, best) = each((false, "2 days and 1,045"), (true, "3 days and 1,645"))
-  var (tab, model) =
-    play_days([Player { wrong_ticks: 70 }, Player { wrong_ticks: 40, alarms: 1 }, idler])
+  tab = open_page()
+  var model =
+    play_days(tab, [Player { wrong_ticks: 70 }, Player { wrong_ticks: 40, alarms: 1 }, idler])
 
   tab.click("Day 1")
   tab.click(offer)
@@ -155,7 +141,8 @@ test "it's for the lost day whichever row is chosen, and is saved only if the se
 
 test "starting over in a second try goes back to day 1, with a new one in hand" {
   set_time_limit(5m)
-  var (tab, model) = play_days([Player { wins: 0, alarms: 3 }])
+  tab = open_page()
+  var model = play_days(tab, [Player { wins: 0, alarms: 3 }])
   try_again(tab, edit model)
   for button in ["Start", "Pause", "Start over"] { tab.click(button) }
   expect standing(tab) == "Day 1 of 7, Total 0, Score 0" and not tab.is_visible("Second try")
@@ -186,7 +173,8 @@ test "letting go of a key that was held as he was worn out presses neither butto
 
 test "both buttons fit the smallest windows" {
   set_time_limit(5m)
-  (tab, _) = play_days([Player { wins: 0, alarms: 3 }])
+  tab = open_page()
+  _ = play_days(tab, [Player { wins: 0, alarms: 3 }])
   expect buttons(tab) == ["Play again", offer]
   for (width, height) in [(320, 568), (568, 320)] {
     tab.resize(width, height)

@@ -1,5 +1,5 @@
-import test_tabs { BrowserTab, css, open_blank_tab, wait }
-import ./helpers { flare, start }
+import test_tabs { BrowserTab, css, wait }
+import ./helpers { beat, flare, open_page, pick_garden, start }
 
 with test_tabs
 
@@ -11,25 +11,20 @@ test "opening the help pauses the day" {
   expect tab.is_visible("Seasons") and tab.is_visible("A second try")
   tab.press("escape")
   expect not tab.is_visible("One button") and tab.is_visible("Paused")
-  expect tab.attribute(css(".daylight progress"), "value") == "0"
+  expect beat(tab) == 0
 }
 
 test "choosing another garden in the middle of a flash leaves that day behind" {
   tab = start(garden: "Figure of Eight")
   flare(tab, 300ms)
-  tab.click("First Light, 0 stars")
+  pick_garden(tab, "First Light")
   expect tab.texts(css(".portrait h3")) == ["Poppy", "Fern", "Goldie"] and tab.is_visible("Start")
 }
 
 test "records that make no sense are ignored" {
   (stars, shown) = each((2, "First Light, 2 stars"), (9, "First Light, 0 stars"))
-  tab = open_blank_tab()
-  tab.store(
-    :local,
-    "records",
-    `{"by_garden":{"First Light":{"score":1,"stars":N}}}`.replace("N", "{stars}"),
-  )
-  tab.visit("/")
+  records = `{"by_garden":{"First Light":{"score":1,"stars":N}}}`.replace("N", "{stars}")
+  tab = open_page(records: records)
   expect tab.is_visible(shown)
 }
 
@@ -44,8 +39,8 @@ test "muting is remembered, and Space still flares while that button has the foc
 
 test "one record that makes no sense doesn't take the others with it" {
   set_time_limit(5m)
-  tab = open_with_records(
-    `{"by_garden":{"The Neighbor":{"score":1,"stars":9},"West Wind":{"score":700,"stars":3}}}`
+  tab = open_page(
+    records: `{"by_garden":{"The Neighbor":{"score":1,"stars":9},"West Wind":{"score":700,"stars":3}}}`
   )
 
   expect tab.is_visible("The Neighbor, 0 stars") and tab.is_visible("West Wind, 3 stars")
@@ -58,21 +53,11 @@ test "one record that makes no sense doesn't take the others with it" {
 
 test "saved text that can't be read at all starts the records afresh" {
   set_time_limit(5m)
-  tab = open_with_records("oops")
+  tab = open_page(records: "oops")
   expect tab.count(css("nav button[aria-label$=', 0 stars']")) == 6
   win_first_light(tab)
   tab.reload()
   expect tab.is_visible("First Light, 3 stars") and tab.count(css("nav .earned")) == 3
-}
-
-fn open_with_records(text: Str) -> BrowserTab {
-  tab = open_blank_tab()
-  tab.store(:local, "records", text)
-  tab.resize(500, 1000)
-  tab.visit("/")
-  tab.set_frame_rate(10)
-  wait(200ms)
-  tab
 }
 
 fn win_first_light(tab: BrowserTab) {

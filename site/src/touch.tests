@@ -1,12 +1,10 @@
 // A touch acts only on what was under the finger when it went down.
 import test_tabs { BrowserTab, css, wait }
-import ./helpers { choose_season, flare, open_phone, play_day }
+import ./helpers { beat, choose_season, flare, offer, open_phone, outcome, pick_garden, play_day }
 import ./players { Player }
 import ./season { Season }
 
 with test_tabs
-
-const offer = "Try this day again"
 
 // The point is measured from the window's corner, and has to be on the target.
 fn finger_down_at(tab: BrowserTab, target: Str, x: F64, y: F64) {
@@ -17,7 +15,7 @@ fn finger_down_at(tab: BrowserTab, target: Str, x: F64, y: F64) {
 
 test "lifting a finger that was held until he was worn out keeps five won days and the second try" {
   set_time_limit(10m)
-  tab = open_phone("First Light", 844, 390)
+  tab = open_phone(844, 390)
   choose_season(tab, "7")
   var model = Season(7)
   for _ in 1..=5 {
@@ -33,7 +31,7 @@ test "lifting a finger that was held until he was worn out keeps five won days a
   expect tab.is_visible("He's worn out") and tab.texts(css(".outcome b")).first() == "5 days"
   tab.tap(offer)
   expect tab.texts(css(".gallery h2")) == ["Day 6 of 7"] and tab.is_visible("Second try")
-  expect tab.is_visible("Start") and tab.attribute(css(".daylight progress"), "value") == "0"
+  expect tab.is_visible("Start") and beat(tab) == 0
 }
 
 test "a finger that's held on the big button or the garden presses neither of a season's buttons" {
@@ -44,19 +42,19 @@ test "a finger that's held on the big button or the garden presses neither of a 
     (360, 640, "#garden", 82.0, 291.0),
   )
 
-  tab = open_phone("First Light", width, height)
+  tab = open_phone(width, height)
   choose_season(tab, "7")
   tab.tap("Start")
   finger_down_at(tab, target, x, y)
   wait(5s)
   tab.finger_up()
-  expect tab.texts(css(".outcome")) == ["Season 7: 0 days won, 200 points"]
+  expect outcome(tab) == "Season 7: 0 days won, 200 points"
   expect tab.is_focused(offer)
 }
 
 test "a tap that comes just too late doesn't skip a garden's results" {
   set_time_limit(3m)
-  tab = open_phone("First Light", 667, 375)
+  tab = open_phone(667, 375)
   tab.tap("Start")
   wait(41400ms)
   expect not tab.is_visible("The day is over")
@@ -101,7 +99,7 @@ test "whatever a finger went down on, lifting it does nothing to what has appear
   set_time_limit(10m)
   (width, height) = each((360, 640), (667, 375))
   arrival = each(Arrival.all)
-  tab = open_phone("First Light", width, height)
+  tab = open_phone(width, height)
   approach(tab, arrival)
   panel = arrive(tab, arrival)
   boxes = tab.bounding_boxes(css("{panel} :is(button, input)"))
@@ -127,7 +125,7 @@ test "whatever a finger went down on, lifting it does nothing to what has appear
 }
 
 fn scroll_demonstration(tab: BrowserTab, pixels: F64) {
-  tab.click("Figure of Eight, 0 stars")
+  pick_garden(tab, "Figure of Eight")
 
   // The mouse mustn't be left to light up that button.
   tab.hover(css("#garden"))
@@ -147,7 +145,7 @@ fn expect_tap_only_to_start_the_day(tab: BrowserTab, x: F64, y: F64) {
 test "a tap on the sky of a demonstration that's scrolled to the bottom starts that garden's day" {
   set_time_limit(2m)
   (width, height, x) = each((360, 640, 120.0), (360, 640, 320.0), (375, 667, 120.0))
-  tab = open_phone("Figure of Eight", width, height)
+  tab = open_phone(width, height)
   scroll_demonstration(tab, 2000.0)
   expect_tap_only_to_start_the_day(tab, x, 60.0)
 }
@@ -155,7 +153,7 @@ test "a tap on the sky of a demonstration that's scrolled to the bottom starts t
 test "however the page is scrolled, a tap anywhere across the sky only starts the day" {
   set_time_limit(10m)
   (width, height) = each((360, 640), (375, 553))
-  tab = open_phone("Figure of Eight", width, height)
+  tab = open_phone(width, height)
   for pixels in [40.0, 2000.0] {
     for across in [0.1, 0.5, 0.7, 0.9] {
       for down in [20.0, 60.0] {
@@ -170,7 +168,7 @@ test "however the page is scrolled, a tap anywhere across the sky only starts th
 }
 
 test "after a touch, a fresh tap, a key and the mouse each work at once" {
-  tab = open_phone("First Light", 360, 640)
+  tab = open_phone(360, 640)
   tab.tap(css("#garden"))
   tab.tap("Pause")
   expect tab.is_focused("Resume")
