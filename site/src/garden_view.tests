@@ -3,7 +3,8 @@ import test_tabs { BrowserTab, TestColor, css, wait }
 import ./angles { degree, to_radians }
 import ./gardens { gardens }
 import ./helpers {
-  beat, blue, color_in_garden, flare, gold, green, is_leafy, open_page, orange, red, start, violet,
+  beat, blue, color_in_garden, color_in_portrait, flare, gold, green, is_leafy, open_page, orange,
+  red, start, violet,
 }
 import ./optics { Hue }
 import ./plane { Vector }
@@ -197,4 +198,46 @@ test "hearts in her hue burst from an admirer who's won, and then fade" {
   expect spots.any(point => hue_of(color_at(tab, point)) == :orange)
   wait(1s)
   expect not spots.any(point => hue_of(color_at(tab, point)) == :orange)
+}
+
+test "the sun crosses the sky" {
+  sunlight = TestColor { r: 255, g: 253, b: 240, a: 255 }
+  tab = start()
+  wait(100ms)
+  expect color_in_garden(tab, 50, 180) == sunlight
+  wait(4s)
+  expect color_in_garden(tab, 50, 180) != sunlight
+  expect color_in_garden(tab, 148, 135) == sunlight
+}
+
+test "each admirer wears a heart in her favorite hue" {
+  tab = start()
+  wait(100ms)
+  expect color_in_garden(tab, 72, 178) == orange
+  expect color_in_garden(tab, 122, 388) == green
+  expect color_in_garden(tab, 928, 508) == gold
+}
+
+test "an admirer's heart rides her band of the fan, as far out as she is" {
+  set_time_limit(2m)
+  tab = start()
+  wait(8100ms)
+  expect color_in_garden(tab, 129, 252) == orange
+}
+
+test "once she's won, her heart leaves the fan, her badge lights up and her portrait blushes" {
+  set_time_limit(2m)
+  blush = TestColor { r: 255, g: 143, b: 168, a: 255 }
+  tab = start()
+  wait(7500ms)
+  flare(tab, 200ms)
+  expect color_in_portrait(tab, "Poppy", -54, 22) != blush
+  flare(tab, 200ms)
+  expect color_in_portrait(tab, "Poppy", -54, 22) == blush
+
+  // This is the instant of the test above.
+  wait(500ms)
+  expect beat(tab) == 7776
+  expect color_in_garden(tab, 129, 252) != orange
+  expect color_in_garden(tab, 72, 178) == TestColor { r: 255, g: 255, b: 255, a: 255 }
 }

@@ -129,6 +129,12 @@ pub fn beat(tab: BrowserTab) -> Int { gauge(tab, "daylight") }
 
 pub fn energy(tab: BrowserTab) -> Int { gauge(tab, "energy") }
 
+// This lets two frames pass first.
+pub fn is_flaring(tab: BrowserTab) -> Bool {
+  wait(200ms)
+  tab.count(css("#flare.flaring")) == 1
+}
+
 pub fn score(tab: BrowserTab) -> Text { tab.texts(css(".score b")).join("") }
 
 // Which day it is, the season's total and the day's score.
@@ -152,6 +158,8 @@ pub fn marks(tab: BrowserTab, name: Str) -> List<Text> {
     "{hue}"
   })
 }
+
+pub fn notice_buttons(tab: BrowserTab) -> List<Text> { tab.texts(css(".notice > footer button")) }
 
 pub fn outcome(tab: BrowserTab) -> Text { tab.texts(css(".outcome")).join("") }
 

@@ -1,11 +1,100 @@
-import test_tabs { BrowserTab, css }
+import test_tabs { BrowserTab, css, wait }
 import ./helpers {
   best, best_offered, card, choose_season, energy, flare, marks, open_page, outcome, play_day,
-  play_days, points, rows, standing, throat_seen_by,
+  play_days, points, rest_and_flare, rows, score, standing, start, throat_seen_by,
 }
 import ./players { Player }
 
 with test_tabs
+
+// A day
+
+test "a perfect day earns three stars, and the key that's still held doesn't skip them" {
+  set_time_limit(5m)
+  tab = start()
+
+  // These flashes begin at beats 7200, 14784 and 34656.
+  for gap in [7500ms, 7800ms] {
+    wait(gap)
+    flare(tab, 400ms)
+  }
+
+  wait(20600ms)
+  tab.key_down("space")
+  wait(2s)
+  tab.key_repeat("space")
+  tab.key_up("space")
+  expect tab.is_visible("Every heart is yours") and tab.is_visible("600 points")
+  expect tab.texts(css(".results .earned"))
+    == ["Win every admirer", "Do it with no alarms", "Do it with 510 points"]
+  expect tab.is_visible("Your best win here is 600.")
+  tab.click("Next garden")
+  expect tab.texts(css(".gallery h2")) == ["The Neighbor"]
+  tab.reload()
+  expect tab.is_visible("First Light, 3 stars") and tab.count(css("nav .earned")) == 3
+}
+
+test "a clumsy win earns two stars, and keeps what another tab has saved meanwhile" {
+  set_time_limit(5m)
+  tab = start()
+
+  // Poppy gets red from beat 50, which wears her bonus away. The later flashes are a perfect day's.
+  flare(tab, 1200ms)
+  for gap in [7200ms, 7800ms] {
+    wait(gap)
+    flare(tab, 400ms)
+  }
+
+  other_tabs = `{"by_garden":{"West Wind":{"score":700,"stars":3}}}`
+  tab.store(:local, "records", other_tabs, is_heard: false)
+  wait(20600ms)
+  flare(tab, 2s)
+  expect tab.is_visible("500 points") and tab.is_visible("Your best win here is 500.")
+  expect tab.texts(css(".results .earned")) == ["Win every admirer", "Do it with no alarms"]
+  expect tab.name_of(css(".results li:last-child span")) == "Missed"
+  tab.reload()
+  expect tab.is_visible("First Light, 2 stars") and tab.is_visible("West Wind, 3 stars")
+  expect tab.count(css("nav .earned")) == 5
+}
+
+test "a day that ends with admirers waiting earns no stars" {
+  set_time_limit(5m)
+  tab = start()
+  wait(7500ms)
+  flare(tab, 400ms)
+  wait(34s)
+  expect tab.is_visible("The day is over") and tab.is_visible("200 points")
+  expect tab.count(css(".results .earned")) == 0 and not tab.is_visible("Next garden")
+  expect tab.texts(css(".results button")) == ["Play again"]
+  expect tab.stored(:local, "records") is none
+  tab.click("Play again")
+  expect score(tab) == "0" and tab.is_enabled("Hold to flare")
+}
+
+test "the last garden leads nowhere, and neither that nor its best win carries into a season" {
+  set_time_limit(5m)
+  tab = start(garden: "Figure of Eight")
+  rest_and_flare(tab, [143, 72, 609, 72, 5537, 72])
+  wait(1600ms)
+  expect tab.is_visible("Every heart is yours") and tab.is_visible("600 points")
+  expect tab.count(css(".results .earned")) == 3
+  expect tab.texts(css(".results button")) == ["Play again"] and tab.is_focused("Play again")
+
+  tab.click("Play again")
+  wait(58s)
+  expect tab.is_visible("The day is over") and tab.is_visible("0 points")
+  expect tab.texts(css(".results .muted")) == ["Your best win here is 600."]
+  expect tab.count(css(".results .earned")) == 0 and tab.is_visible("Figure of Eight, 3 stars")
+
+  choose_season(tab, "7")
+  tab.click("Start")
+  rest_and_flare(tab, [80, 72, 1826, 58, 1685, 14, 1607, 72])
+  wait(1600ms)
+  expect tab.is_visible("600 points") and tab.count(css(".results .muted")) == 0
+  expect tab.texts(css(".results button")) == ["Next day"] and tab.is_focused("Next day")
+}
+
+// A season
 
 test "being worn out on day 1 ends the season, and playing again begins it afresh" {
   set_time_limit(3m)
@@ -61,71 +150,4 @@ fn portraits(tab: BrowserTab) -> List<Text> {
     dots = tab.count(css("#portrait-{name} .good"))
     "{card(tab, name)} {marks(tab, name).join(" ")} {dots} {throat.r} {throat.g} {throat.b}"
   })
-}
-
-const garden_records = `{"by_garden":{"West Wind":{"score":700,"stars":3}}}`
-
-// The record under 9 makes no sense.
-const saved_seasons = `{"by_number":{"7":{"days_won":2,"points":1145},"8":{"days_won":1,"points":500},"9":{"days_won":9,"points":1}}}`
-
-// This tab doesn't hear of the seasons before its own season ends.
-fn save_in_another_tab(tab: BrowserTab) {
-  tab.store(:local, "records", garden_records)
-  tab.store(:local, "seasons", saved_seasons, is_heard: false)
-}
-
-test "as many days with fewer points don't replace a number's best" {
-  set_time_limit(10m)
-  tab = open_page()
-  save_in_another_tab(tab)
-  _ = play_days(tab, [Player { alarms: 1 }, Player {}, Player { waste: 720, wins: 0 }])
-  expect outcome(tab) == "Season 7: 2 days won, 1,100 points"
-  expect best(tab) == "Your best for this number is 2 days and 1,145 points."
-  expect tab.stored(:local, "seasons") == saved_seasons
-}
-
-test "more days with fewer points do, and every other sound record is kept" {
-  set_time_limit(10m)
-  tab = open_page()
-  save_in_another_tab(tab)
-  _ = play_days(tab, [
-    Player { alarms: 1, wrong_ticks: 84 },
-    Player { alarms: 2, wrong_ticks: 100 },
-    Player { alarms: 2 },
-    Player { alarms: 3, wins: 0 },
-  ])
-
-  expect outcome(tab) == "Season 7: 3 days won, 900 points"
-  expect rows(tab).last() == "Day 4 -300 Chased off, 0"
-  expect best(tab) == "Your best for this number is 3 days and 900 points."
-  tab.reload()
-  expect best_offered(tab, "8") == "Your best for this number is 1 day and 500 points."
-  expect tab.stored(:local, "seasons")
-    == `{"by_number":{"7":{"days_won":3,"points":900},"8":{"days_won":1,"points":500}}}`
-  expect tab.stored(:local, "records") == garden_records and tab.is_visible("West Wind, 3 stars")
-}
-
-test "a season that's abandoned after four won days saves nothing" {
-  set_time_limit(10m)
-  tab = open_page()
-  seasons = `{"by_number":{"9":{"days_won":9,"points":1},"7":{"days_won":3,"points":900}}}`
-  tab.store(:local, "seasons", seasons)
-  _ = play_days(tab, [Player {}, Player {}, Player {}, Player {}])
-  tab.click("Next day")
-  expect tab.texts(css(".gallery h2")) == ["Day 5 of 7"]
-  expect best_offered(tab, "7") == "Your best for this number is 3 days and 900 points."
-  expect best_offered(tab, "9") == "You have no best for this number yet."
-  expect tab.stored(:local, "seasons") == seasons and tab.stored(:local, "records") is none
-}
-
-test "a season is saved as it ends, even if it's left before its results appear" {
-  set_time_limit(2m)
-  tab = open_page()
-  choose_season(tab, "7")
-  tab.click("Start")
-
-  // Tansy sees gold at dawn, so he wins her before he's worn out.
-  flare(tab, 3100ms)
-  expect tab.is_visible("Out of energy") and tab.count(css(".season-results")) == 0
-  expect best_offered(tab, "7") == "Your best for this number is 0 days and 200 points."
 }

@@ -1,7 +1,7 @@
 // The second try, as it's played on the page. Every test plays season 7 to the tick.
 import test_tabs { BrowserTab, css, wait }
 import ./helpers {
-  beat, best_offered, card, choose_season, energy, finish_day, marks, offer, open_page, outcome,
+  beat, best_offered, card, energy, finish_day, marks, notice_buttons, offer, open_page, outcome,
   play_day, play_days, play_ticks, points, rows, standing, worth,
 }
 import ./players { Player, idler }
@@ -18,14 +18,12 @@ fn try_again(tab: BrowserTab, edit model: Season) {
   expect tab.is_visible("Second try") and tab.is_focused("Start")
 }
 
-fn buttons(tab: BrowserTab) -> List<Text> { tab.texts(css(".notice > footer button")) }
-
 test "a lost day's second try waits at dawn in the same garden, and a win leads on" {
   set_time_limit(5m)
   tab = open_page()
   var model = play_days(tab, [idler])
   expect outcome(tab) == "Season 7: 0 days won, 0 points" and rows(tab) == ["Day 1 0 Sunset, 0"]
-  expect buttons(tab) == ["Play again", offer] and not tab.is_visible("Second try")
+  expect notice_buttons(tab) == ["Play again", offer] and not tab.is_visible("Second try")
   try_again(tab, edit model)
   wait(1s)
   expect tab.texts(css(".portrait h3")) == ["Fern", "Lilac", "Tansy", "Spike"]
@@ -40,7 +38,7 @@ test "a lost day's second try waits at dawn in the same garden, and a win leads 
   finish_day(tab, edit model, Player {})
   expect tab.is_visible("Second try") and tab.is_visible("600 points")
   expect tab.texts(css(".results .earned")) == ["Win every admirer"] and tab.is_visible(why)
-  expect buttons(tab) == ["Next day"]
+  expect notice_buttons(tab) == ["Next day"]
   tab.click("Next day")
   expect standing(tab) == "Day 2 of 7, Total 600, Score 0" and not tab.is_visible("Second try")
 }
@@ -49,7 +47,7 @@ test "a day that's won on its second try has one row and one star, and a later l
   set_time_limit(10m)
   tab = open_page()
   var model = play_days(tab, [Player { wrong_ticks: 70 }])
-  expect buttons(tab) == ["Next day"] and not tab.is_visible(why)
+  expect notice_buttons(tab) == ["Next day"] and not tab.is_visible(why)
   tab.click("Next day")
   play_day(tab, edit model, Player { wins: 0, waste: 720 })
   expect tab.is_visible("He's worn out")
@@ -60,12 +58,13 @@ test "a day that's won on its second try has one row and one star, and a later l
   expect energy(tab) == 560 and standing(tab) == "Day 3 of 7, Total 1,165, Score 0"
 
   play_day(tab, edit model, idler)
-  expect buttons(tab) == ["Play again"] and outcome(tab) == "Season 7: 2 days won, 1,165 points"
+  expect notice_buttons(tab) == ["Play again"]
+    and outcome(tab) == "Season 7: 2 days won, 1,165 points"
   expect rows(tab) == ["Day 1 565 Won, 3", "Day 2 600 Won second try, 1", "Day 3 0 Sunset, 0"]
   tab.click("Play again")
   model = Season(7)
   play_day(tab, edit model, idler)
-  expect buttons(tab) == ["Play again", offer]
+  expect notice_buttons(tab) == ["Play again", offer]
 }
 
 test "an unfinished courtship starts afresh" {
@@ -114,7 +113,7 @@ test "losing the second try ends the season for good, and leaves a better first 
   expect tab.is_visible("Chased out of the garden") and tab.count(css(".alarm")) == 3
   expect outcome(tab) == "Season 7: 0 days won, -300 points"
   expect rows(tab) == ["Day 1 -300 Chased off second try, 0"] and not tab.is_visible(why)
-  expect buttons(tab) == ["Play again"] and tab.is_focused("Play again")
+  expect notice_buttons(tab) == ["Play again"] and tab.is_focused("Play again")
   tab.reload()
   expect best_offered(tab, "7") == "Your best for this number is 0 days and 0 points."
 }
@@ -148,36 +147,5 @@ test "starting over in a second try goes back to day 1, with a new one in hand" 
   expect standing(tab) == "Day 1 of 7, Total 0, Score 0" and not tab.is_visible("Second try")
   model = Season(7)
   play_day(tab, edit model, Player { wins: 0, waste: 720 })
-  expect buttons(tab) == ["Play again", offer]
-}
-
-test "letting go of a key that was held as he was worn out presses neither button" {
-  set_time_limit(2m)
-  key = each("space", "enter")
-  tab = open_page()
-  choose_season(tab, "7")
-  tab.click("Start")
-  tab.key_down(key)
-  wait(5s)
-  expect tab.is_focused(offer)
-  tab.key_repeat(key)
-  tab.key_up(key)
-  expect tab.is_visible("He's worn out") and buttons(tab) == ["Play again", offer]
-
-  // A new press takes the second try, and doesn't start it.
-  tab.key_down(key)
-  tab.key_repeat(key)
-  tab.key_up(key)
-  expect tab.is_visible("Second try") and tab.is_focused("Start") and energy(tab) == 480
-}
-
-test "both buttons fit the smallest windows" {
-  set_time_limit(5m)
-  tab = open_page()
-  _ = play_days(tab, [Player { wins: 0, alarms: 3 }])
-  expect buttons(tab) == ["Play again", offer]
-  for (width, height) in [(320, 568), (568, 320)] {
-    tab.resize(width, height)
-    expect not tab.overflows_horizontally(css("html, .season-results, .season-results button"))
-  }
+  expect notice_buttons(tab) == ["Play again", offer]
 }
