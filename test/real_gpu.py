@@ -1,10 +1,7 @@
 #!/usr/bin/env python3
 """Restarts Chromium's GPU process under the built page, and compares the pictures before and after."""
-import sys
-sys.dont_write_bytecode = True
 import time
-from real_browser import STEPPER, read_all, run
-from real_season import TICKER, choose
+from driver import HURRY, STEPPER, run
 
 # SwiftShader stands in for a GPU. Chromium would otherwise give up on it after three restarts.
 FLAGS = [
@@ -41,7 +38,7 @@ window.difference = async (...pngs) => {
 
 
 def visit(browser, address):
-    browser.open(address, STEPPER + TICKER + PEN_SPY + COMPARER)
+    browser.open(address, STEPPER + HURRY + PEN_SPY + COMPARER)
     browser.resize(900, 600)
     browser.wait_for("window.pens?.length")
     look(browser)
@@ -75,23 +72,20 @@ def looks_like(browser, picture):
 
 
 def win_tansy_and_pause(browser):
-    choose(browser, "7")
+    browser.choose_season("7")
     browser.click("Begin season")
     browser.value("playFrames(1)")
     browser.click("Start")
-    browser.value("playTicks(80)")
-    browser.call("Input.dispatchKeyEvent", type="keyDown", key=" ")
-    browser.value("playTicks(72)")
-    browser.call("Input.dispatchKeyEvent", type="keyUp", key=" ")
+    browser.play([80, 72])
     browser.click("Pause")
-    assert read_all(browser, ".portrait canvas", "ariaLabel") == [
+    assert browser.read_all(".portrait canvas", "ariaLabel") == [
         "Fern: Saw black", "Lilac: Saw black", "Tansy: Saw gold", "Spike: Saw black"]
-    assert read_all(browser, ".points") == ["0", "0", "+200", "0"]
+    assert browser.read_all(".points") == ["0", "0", "+200", "0"]
 
 
 def lose_the_day(browser):
     browser.click("Resume")
-    browser.play(0, 720)
+    browser.play([0, 720])
     browser.wait_for('!!document.querySelector("tbody tr")')
 
 

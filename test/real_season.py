@@ -1,8 +1,7 @@
 #!/usr/bin/env python3
 """Plays season 7 twice on the built page, for its dates, its speed, and its names on a phone."""
-import sys
-sys.dont_write_bytecode = True
-from real_browser import PHONES, RULER, STEPPER, check_names, measure_garden, read_all, run
+from driver import HURRY, PHONES, STEPPER, run
+from lettering import RULER, assert_readable, measure_garden
 
 # For each day, the ticks to rest and to flare, in turn.
 CAREFUL = [
@@ -25,34 +24,11 @@ CLUMSY = [
     [0, 100, 437, 72, 422, 1, 522, 72, 1726, 72, 1880, 72],
 ]
 
-# The last frame is a short one, with a hair to spare for rounding. Timers run early, so that a day's
-# results come at once.
-TICKER = """
-const later = window.setTimeout;
-window.setTimeout = (wake, ms) => later(wake, Math.min(ms, 50));
-window.playTicks = async ticks => {
-  await playFrames(Math.floor(ticks / 24));
-  await playFrames(1, ticks % 24 / 0.24 + 1e-4);
-};
-"""
-
 
 def visit(browser, address, date):
-    browser.open(address, STEPPER + RULER + TICKER + f"Date.now = () => +new Date('{date}T12:00');")
+    browser.open(address, STEPPER + RULER + HURRY + f"Date.now = () => +new Date('{date}T12:00');")
     browser.resize(360, 640)
     browser.call("Performance.enable", timeDomain="threadTicks")
-
-
-def choose(browser, typed=None):
-    """Returns the number that was offered."""
-    browser.click("Season")
-    browser.wait_for('document.activeElement.id == "season-number"')
-    offered = browser.value("document.activeElement.value")
-    if typed:
-        browser.value("document.activeElement.select()")
-        browser.call("Input.insertText", text=typed)
-
-    return offered
 
 
 def busy_seconds(browser):
@@ -68,19 +44,13 @@ def open_day(browser, button):
     seconds = busy_seconds(browser) - before
     assert seconds < 1, f"a garden took {seconds} s to appear"
     names = browser.value("words")
-    check_names(browser, names, browser.value("words.filter(isOnPlainGround).map(it => it.text)"), "at dawn")
+    assert_readable(browser, names, browser.value("words.filter(isOnPlainGround).map(it => it.text)"), "at dawn")
     return names
 
 
 def play_day(browser, runs):
     browser.click("Start")
-    for i, ticks in enumerate(runs):
-        if i % 2:
-            browser.call("Input.dispatchKeyEvent", type="keyDown", key=" ")
-        browser.value(f"playTicks({ticks})")
-        if i % 2:
-            browser.call("Input.dispatchKeyEvent", type="keyUp", key=" ")
-
+    browser.play(runs)
     browser.wait_for('!!document.querySelector(".notice")')
 
 
@@ -100,9 +70,9 @@ def check_that_day_7_can_be_read(browser):
         browser.resize(*phone, 2)
         names, clear, hearts = measure_garden(browser)
         assert len(names) == 6
-        check_names(browser, names, clear, f"on day 7 at {phone}")
+        assert_readable(browser, names, clear, f"on day 7 at {phone}")
         widths += hearts
-        page = browser.value("(page => [page.clientWidth, page.scrollHeight])(document.documentElement)")
+        page = browser.page_size()
         assert page == list(phone), f"in a window of {phone}, the page was {page}"
 
     assert min(widths) >= 10, f"an aiming heart is {min(widths)} across"
@@ -110,32 +80,31 @@ def check_that_day_7_can_be_read(browser):
 
 def check_a_second_try(browser, at_dawn):
     browser.resize(360, 640)
-    browser.value("playTicks(4 * 1920)")
+    browser.play([4 * 1920])
     browser.wait_for('!!document.querySelector(".season-results")')
     assert open_day(browser, "Try this day again") == at_dawn, "the second try's garden is another"
-    assert read_all(browser, ".second-try") == ["Second try"]
+    assert browser.read_all(".second-try") == ["Second try"]
 
 
 def check_a_season(browser, address):
     visit(browser, address, "2027-01-08")
-    assert choose(browser) == "20270108"
+    assert browser.choose_season() == "20270108"
 
     # Garnet's heart is on her name at dawn.
     todays = open_day(browser, "Begin season")
-    choose(browser, "7")
+    browser.choose_season("7")
     gardens = play_to_day_7(browser, CAREFUL)
     check_that_day_7_can_be_read(browser)
     check_a_second_try(browser, gardens[6])
 
     visit(browser, address, "2031-12-25")
-    assert choose(browser, "7") == "20311225"
+    assert browser.choose_season("7") == "20311225"
     assert play_to_day_7(browser, CLUMSY) == gardens, "season 7's gardens changed"
     play_day(browser, CLUMSY[6])
-    assert read_all(browser, ".outcome") == ["Season 7: 7 days won, 3,872 points"]
+    assert browser.read_all(".outcome") == ["Season 7: 7 days won, 3,872 points"]
 
-    choose(browser, "8")
+    browser.choose_season("8")
     assert open_day(browser, "Begin season") not in [todays, *gardens]
 
 
-if __name__ == "__main__":
-    run(check_a_season)
+run(check_a_season)
