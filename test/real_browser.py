@@ -66,21 +66,36 @@ def check_that_a_flash_hums_unless_muted(browser):
     assert count_tones_in_a_flash(browser) == 0, "a muted flash made a sound"
 
 
-def check_that_a_win_chimes_and_an_alarm_scolds(browser):
-    for garden, runs, news, expected in [
-        ("First Light", [0, 120], "", (0, 0)),
-        ("First Light", [0, 120, 1776, 48], "Poppy saw orange and is won, for 165 points.", (4, 0)),
-        ("The Neighbor", [840, 24], "Rufus saw orange and raised the alarm, for -100 points.", (0, 4)),
-    ]:
+# Each has a garden, the ticks to rest and to flare, what's announced, the points that burst, and how
+# many chimes and scoldings are heard.
+NEWS = [
+    ("First Light", [0, 120], [], [], 0, 0),
+    ("First Light", [0, 120, 1776, 48], ["Poppy saw orange and is won, for 165 points."], ["+165"], 1, 0),
+    ("The Neighbor", [840, 24], ["Rufus saw orange and raised the alarm, for -100 points."], ["-100"], 0, 1),
+
+    # These two have a pair on their very last tick.
+    ("First Light", [5462, 72],
+     ["Poppy saw orange and is won, for 200 points.", "Fern saw green and is won, for 200 points."],
+     ["+200", "+200"], 2, 0),
+    ("Figure of Eight", [11379, 71, 15, 1],
+     ["Jade saw green and is won, for 200 points.", "Burr saw violet and raised the alarm, for -100 points."],
+     ["+200", "-100"], 1, 1),
+]
+
+
+def check_that_each_win_and_alarm_is_seen_and_heard(browser):
+    for garden, runs, news, bursts, chimes, scoldings in NEWS:
         browser.start_day(garden)
         browser.value("tones = []")
         browser.play(runs)
+        assert browser.read_all("#news p") == news
+        painted = browser.value("words = [], playFrames(1, 0).then(() => words.map(word => word.text))")
+        assert [text for text in painted if text[0] in "+-"] == bursts, f"{news} came with {painted}"
 
         # A chime is four pure notes that ring on, and a scolding is four rasps.
         ringing = browser.value('tones.filter(tone => tone.wave == "sine" && tone.seconds > 0.5).length')
         rasping = browser.value('tones.filter(tone => tone.wave == "sawtooth").length')
-        assert browser.value('document.getElementById("news").textContent') == news
-        assert (ringing, rasping) == expected, f"{news!r} came with {ringing} notes and {rasping} rasps"
+        assert (ringing, rasping) == (4 * chimes, 4 * scoldings), f"{news} had {ringing} notes, {rasping} rasps"
 
 
 def check_that_a_scroll_bar_goes_when_the_day_starts(browser):
@@ -110,7 +125,7 @@ def check_the_six_gardens(browser, address):
     check_that_the_canvas_keeps_up(browser)
     check_that_a_flash_hums_unless_muted(browser)
     browser.open(address, STEPPER + EAR + RULER)
-    check_that_a_win_chimes_and_an_alarm_scolds(browser)
+    check_that_each_win_and_alarm_is_seen_and_heard(browser)
     check_that_a_scroll_bar_goes_when_the_day_starts(browser)
     check_that_every_garden_can_be_read(browser)
 
