@@ -187,6 +187,11 @@ progress::-moz-progress-bar { background: var(--fill); }
 .season-total b { color: #ffc36b; font-variant-numeric: tabular-nums; }
 .legend { margin: 0.6rem 0.25rem 0; color: var(--mist); font-size: 0.8125rem; }
 
+/* Beside the garden, six portraits leave the legend no room in a short window. */
+@media (width > 52rem) and (height <= 47rem) {
+  .gallery:has(li:nth-child(6)) .legend { display: none; }
+}
+
 .portrait {
   display: flex;
   align-items: center;
@@ -348,109 +353,41 @@ progress::-moz-progress-bar { background: var(--fill); }
 
 @keyframes appear { from { opacity: 0; } }
 
-@media (max-height: 47rem) {
-  .gallery:has(li:nth-child(6)) .legend { display: none; }
-}
+/* All of the above is the layout for a wide window. A small window follows just one path through the
+   blocks below. None of them undoes another, but for the two lines under "short".
 
-/* A narrow window, or a phone that's held sideways. */
-@media (max-width: 52rem), (max-height: 30rem) and (min-aspect-ratio: 5/3) {
-  .notice {
-    grid-area: controls;
-    place-self: stretch;
-    max-width: none;
-    margin: 0;
-    padding: 0.75rem 1rem;
-    background: var(--panel);
-  }
+     small: up to 52rem wide, or short and sideways
+       tall: over 52rem high
+       phone: up to 52rem high
+         upright
+           short: such as 375 by 553
+         sideways */
 
+/* Small */
+@media (width <= 52rem), (height <= 30rem) and (aspect-ratio >= 5/3) {
   .game {
-    grid-template: "top" auto "stage" auto "controls" auto "portraits" 1fr / minmax(0, 1fr);
-    padding: 0.5rem;
+    --one-column: "top" auto "stage" auto "controls" auto "portraits" 1fr / minmax(0, 1fr);
+    --small-garden: calc((100dvh - 8rem) * 1000 / 660);
   }
 
-  .game > header { gap: 0.25rem; justify-content: space-between; }
-  h1 { font-size: 1.5rem; }
+  .game > header { justify-content: space-between; }
   nav { order: 1; width: 100%; }
   nav button { flex: 1; min-width: 0; }
   nav .season { flex: 1.6; font-size: 0.8125rem; }
   .tools { flex: none; }
-  .controls { grid-template-columns: 1fr 1fr; gap: 0.75rem 1rem; }
-  #flare { grid-area: 2 / 1 / 3 / 3; }
+  .stage { justify-self: center; }
   #flare kbd { display: none; }
-  .gallery ul { grid-template-columns: repeat(auto-fill, minmax(10.5rem, 1fr)); }
-  .stage { justify-self: center; width: min(100%, (100dvh - 8rem) * 1000 / 660); }
-  .welcome h2 { font-size: 1.1rem; }
-  .portrait { gap: 0.25rem; padding-right: 0.4rem; }
-  .portrait canvas { width: 29%; }
+
   .facts { font-size: 0.6875rem; }
   .facts h3, .points { font-size: 0.8125rem; }
   .forecast { gap: 2px; }
   .forecast i { width: 5px; height: 5px; }
-}
 
-/* On a phone the whole game fits the window, so that there's nothing to scroll during a day. */
-@media (max-width: 52rem) and (max-height: 52rem), (max-height: 30rem) and (min-aspect-ratio: 5/3) {
-  .game { gap: 0.375rem; padding: 0.375rem; }
-  .game > header { gap: 0.125rem; }
-  h1 { font-size: 1.25rem; }
-  nav button { height: 2rem; min-height: 0; padding: 0.125rem 0; }
-  .tools button { height: 2.25rem; min-height: 0; }
-  .controls { grid-template-columns: minmax(5rem, 1fr) minmax(0, 2fr) minmax(5rem, 1fr); gap: 0.5rem; }
-  .gauge { font-size: 0.75rem; }
-  #flare { grid-area: auto; height: 3.25rem; padding: 0; font-size: 1rem; white-space: normal; }
-  .gallery { container-type: inline-size; }
-  .gallery > header { margin-bottom: 0.125rem; line-height: 1.1; }
-  .gallery h2, .score b { font-size: 1.125rem; }
-  .gallery:has(li:nth-child(5)) .legend { display: none; }
+  .notice { max-width: none; margin: 0; padding: 0.75rem 1rem; background: var(--panel); }
+  .welcome { place-self: stretch; }
+  .welcome h2 { font-size: 1.1rem; }
 
-  /* Two fit across 360 pixels even beside a scroll bar, which would otherwise never go away. */
-  .gallery ul { grid-template-columns: repeat(auto-fill, minmax(10.25rem, 1fr)); gap: 0.25rem; }
-  .portrait { gap: 0.125rem; padding: 0.125rem 0.3rem 0 0; }
-  .facts { padding-bottom: 0.25rem; }
-  .strip { height: 0.375rem; margin-top: 0.125rem; }
-
-  /* A portrait that's too narrow for a picture beside its facts has it beside the name. */
-  @container (width < 20.75rem) {
-    .gallery ul { grid-template-columns: repeat(auto-fill, minmax(7.75rem, 1fr)); gap: 0.125rem; }
-    .portrait { display: grid; align-items: start; gap: 0; padding: 0 0.25rem; }
-    .portrait > * { grid-area: 1 / 1; }
-    .portrait canvas { align-self: start; width: 2.8rem; margin-left: -0.25rem; }
-    .facts > hgroup {
-      flex-direction: column;
-      align-items: end;
-      justify-content: center;
-      gap: 0;
-      height: 2rem;
-    }
-  }
-}
-
-/* Under a browser's bars, an upright phone is too short for all of that. The choice of garden goes
-   first, so that it alone scrolls away during a day, and Pause and the rivals' alarms stay in view. */
-@media (max-width: 30rem) and (max-height: 39rem) and (orientation: portrait) {
-  .game { row-gap: 0.25rem; }
-  nav { order: -1; }
-}
-
-/* Held sideways, the garden and its controls have the whole height, and all else goes beside them.
-   The garden gives up some of its width to make room for two portraits in a row. */
-@media (max-height: 30rem) and (min-aspect-ratio: 5/3) {
-  .game {
-    --garden: clamp((100dvh - 8rem) * 1000 / 660, 100vw - 18.25rem, var(--with-controls));
-    grid-template:
-      "stage top" min-content
-      "stage portraits" auto
-      "controls portraits" 1fr / var(--garden) minmax(0, 1fr);
-  }
-
-  h1 { font-size: 1rem; }
-  nav { gap: 0.2rem; }
-  .stage { width: 100%; }
-  .notice:not(.welcome) { grid-area: stage / stage / controls / controls; place-self: center; }
-}
-
-/* On a small screen, a season's rows cover the garden, so that their portraits stay close by. */
-@media (max-width: 52rem), (max-height: 30rem) and (min-aspect-ratio: 5/3) {
+  /* A season's rows cover the garden, so that their portraits stay close by. */
   .notice.season-results {
     grid-area: stage / stage / controls / controls;
     place-self: stretch;
@@ -466,4 +403,91 @@ progress::-moz-progress-bar { background: var(--fill); }
   .season-results:has(.one-star) :is(th, td) { height: 1.625rem; }
   .season-results footer button { height: 2.5rem; min-height: 0; }
   .season-results footer button:not(:only-child) { flex: auto; max-width: 12rem; padding-inline: 0.25rem; }
+
+  /* Tall. It's one column, with room for the big button to have a row of its own. */
+  @media (height > 52rem) {
+    .game { grid-template: var(--one-column); padding: 0.5rem; }
+    .game > header { gap: 0.25rem; }
+    h1 { font-size: 1.5rem; }
+    .stage { width: min(100%, var(--small-garden)); }
+    .notice:not(.welcome, .season-results) { grid-area: controls; place-self: stretch; }
+    .controls { grid-template-columns: 1fr 1fr; gap: 0.75rem 1rem; }
+    #flare { grid-area: 2 / 1 / 3 / 3; }
+    .gallery ul { grid-template-columns: repeat(auto-fill, minmax(10.5rem, 1fr)); }
+    .portrait { gap: 0.25rem; padding-right: 0.4rem; }
+    .portrait canvas { width: 29%; }
+  }
+
+  /* Phone. The whole game fits the window, so that there's nothing to scroll during a day. */
+  @media (height <= 52rem) {
+    .game { gap: 0.375rem; padding: 0.375rem; }
+    .game > header { gap: 0.125rem; }
+    nav button { height: 2rem; min-height: 0; padding: 0.125rem 0; }
+    .tools button { height: 2.25rem; min-height: 0; }
+    .controls { grid-template-columns: minmax(5rem, 1fr) minmax(0, 2fr) minmax(5rem, 1fr); gap: 0.5rem; }
+    .gauge { font-size: 0.75rem; }
+    #flare { height: 3.25rem; padding: 0; font-size: 1rem; white-space: normal; }
+
+    .gallery { container-type: inline-size; }
+    .gallery > header { margin-bottom: 0.125rem; line-height: 1.1; }
+    .gallery h2, .score b { font-size: 1.125rem; }
+    .gallery:has(li:nth-child(5)) .legend { display: none; }
+    .facts { padding-bottom: 0.25rem; }
+    .strip { height: 0.375rem; margin-top: 0.125rem; }
+
+    /* Two portraits fit across 360 pixels even beside a scroll bar, which would otherwise never go away. */
+    @container (width >= 20.75rem) {
+      .gallery ul { grid-template-columns: repeat(auto-fill, minmax(10.25rem, 1fr)); gap: 0.25rem; }
+      .portrait { gap: 0.125rem; padding: 0.125rem 0.3rem 0 0; }
+      .portrait canvas { width: 29%; }
+    }
+
+    /* A portrait that's too narrow for a picture beside its facts has it beside the name. */
+    @container (width < 20.75rem) {
+      .gallery ul { grid-template-columns: repeat(auto-fill, minmax(7.75rem, 1fr)); gap: 0.125rem; }
+      .portrait { display: grid; align-items: start; gap: 0; padding: 0 0.25rem; }
+      .portrait > * { grid-area: 1 / 1; }
+      .portrait canvas { align-self: start; width: 2.8rem; margin-left: -0.25rem; }
+      .facts > hgroup {
+        flex-direction: column;
+        align-items: end;
+        justify-content: center;
+        gap: 0;
+        height: 2rem;
+      }
+    }
+
+    /* Upright, which is any phone that isn't sideways. It's one column. */
+    @media (height > 30rem), (aspect-ratio < 5/3) {
+      .game { grid-template: var(--one-column); }
+      h1 { font-size: 1.25rem; }
+      .stage { width: min(100%, var(--small-garden)); }
+      .notice:not(.welcome, .season-results) { grid-area: controls; place-self: stretch; }
+
+      /* Short, as under a browser's bars. The choice of garden goes first, so that it alone scrolls
+         away during a day, and Pause and the rivals' alarms stay in view. garden_view.stet does that
+         scrolling, so its `upright_phone` has to be the start of this condition. */
+      @media (width <= 30rem) and (orientation: portrait) and (height <= 39rem) {
+        .game { row-gap: 0.25rem; }
+        nav { order: -1; }
+      }
+    }
+
+    /* Sideways. The garden and its controls have the whole height, and all else goes beside them.
+       The garden gives up some of its width to make room for two portraits in a row. */
+    @media (height <= 30rem) and (aspect-ratio >= 5/3) {
+      .game {
+        --garden: clamp(var(--small-garden), 100vw - 18.25rem, var(--with-controls));
+        grid-template:
+          "stage top" min-content
+          "stage portraits" auto
+          "controls portraits" 1fr / var(--garden) minmax(0, 1fr);
+      }
+
+      h1 { font-size: 1rem; }
+      nav { gap: 0.2rem; }
+      .stage { width: 100%; }
+      .notice:not(.welcome, .season-results) { grid-area: stage / stage / controls / controls; }
+    }
+  }
 }

@@ -6,7 +6,9 @@ import ./paint/stage
 import ./plane { height, width }
 import ./play
 
-const upright_phone = "(max-width: 30rem) and (orientation: portrait)"
+// In the shortest of these windows, style.css puts the row of gardens above Pause, to be scrolled
+// away. Its condition has to start with this one.
+const upright_phone = "(width <= 30rem) and (orientation: portrait)"
 
 pub view GardenView() {
   // The page may have been scrolled to the portraits, or to a button that took the focus.

@@ -241,3 +241,9 @@ test "once she's won, her heart leaves the fan, her badge lights up and her port
   expect color_in_garden(tab, 129, 252) != orange
   expect color_in_garden(tab, 72, 178) == TestColor { r: 255, g: 255, b: 255, a: 255 }
 }
+
+const style_sheet: Str = embed "../style.css"
+
+test "the style sheet's short phones are among those that scroll to Pause" {
+  expect style_sheet.contains("@media {upright_phone} and (height <= 39rem) \{")
+}
